@@ -1,0 +1,99 @@
+// The rules that every emblem keeps. Other code proposes outlines, and this file decides.
+import ../geometry/arc { Arc }
+import ../geometry/vector { Vector }
+
+// An animal is about 900 units across, so this leaves room for rounding and for nothing else.
+const tolerance = 1e-6
+
+// A marked point, such as a beak, where an outline may turn sharply.
+pub data Corner { name: Text, place: Vector }
+
+// A solid shape. An outline that's inside another is a hole, such as an eye.
+pub type Mark {
+  pub readonly outlines: List<List<Arc>>,
+  pub readonly corners: List<Corner>,
+  pub readonly radii: List<Int>,
+}
+  claim every outline in @outlines { is_closed(outline) and is_smooth(outline, @corners) }
+  claim every outline in @outlines {
+    every arc in outline { @radii.has(arc.radius) }
+  }
+  // Outlines that cut across each other would show a corner that nobody marked.
+  claim not is_tangled(@outlines, @corners)
+
+// Gives none if the outlines break a rule, or have more than `most_radii` different radii.
+pub fn Mark.of(outlines: List<List<Arc>>, corners: List<Corner>, most_radii: Int) -> Mark? {
+  claim if result is some(mark) { mark.radii.size <= most_radii }
+  claim if result is some(mark) {
+    identical(mark.outlines, outlines) and identical(mark.corners, corners)
+  }
+
+  radii = distinct_radii(outlines)
+  if radii.size > most_radii or is_tangled(outlines, corners) { return none }
+  if not outlines.all(outline => is_closed(outline) and is_smooth(outline, corners)) { return none }
+  Mark { outlines, corners, radii }
+}
+
+fn distinct_radii(outlines: [List<Arc>]) -> List<Int> {
+  claim every outline in outlines {
+    every arc in outline { result.has(arc.radius) }
+  }
+
+  var radii = List<Int>()
+  for outline in outlines {
+    for arc in outline {
+      if not radii.has(arc.radius) { radii.push(arc.radius) }
+    }
+  }
+
+  radii.sorted()
+}
+
+// Each arc ends where the next begins, and the last where the first does.
+fn is_closed(outline: [Arc]) -> Bool {
+  claim result
+    == (outline.size > 0
+      and every i in 0..outline.size { meets(outline[i], outline[(i + 1) % outline.size]) })
+
+  for i, arc in outline {
+    if not meets(arc, outline[(i + 1) % outline.size]) { return false }
+  }
+
+  not outline.is_empty()
+}
+
+// Each arc hands its direction on to the next, unless it ends at a marked point.
+fn is_smooth(outline: [Arc], corners: [Corner]) -> Bool {
+  claim result == every i in 0..outline.size {
+    flows_into(outline[i], outline[(i + 1) % outline.size])
+      or is_marked(outline[i].point(1.0), corners)
+  }
+
+  for i, arc in outline {
+    next = outline[(i + 1) % outline.size]
+    if not (flows_into(arc, next) or is_marked(arc.point(1.0), corners)) { return false }
+  }
+
+  true
+}
+
+fn is_tangled(outlines: [List<Arc>], corners: [Corner]) -> Bool {
+  arcs = outlines.flat_map(outline => outline)
+  for i, arc in arcs {
+    for other in arcs[..i] {
+      if arc.crossings(other).any(place => not is_marked(place, corners)) { return true }
+    }
+  }
+
+  false
+}
+
+fn meets(arc: Arc, next: Arc) -> Bool { arc.point(1.0).distance_to(next.point(0.0)) <= tolerance }
+
+fn flows_into(arc: Arc, next: Arc) -> Bool {
+  arc.direction(1.0).distance_to(next.direction(0.0)) <= tolerance
+}
+
+fn is_marked(place: Vector, corners: [Corner]) -> Bool {
+  corners.any(corner => corner.place.distance_to(place) <= tolerance)
+}

@@ -1,0 +1,39 @@
+import math { pi, tau }
+
+pub fn disc(x: F64, radius: Int) -> List<Arc> {
+  [Arc { center: Vector { x }, radius, start: 0.0, sweep: tau }]
+}
+
+// Two arcs of radius 5, which meet at (-4, 0) and (4, 0).
+fn leaf() -> List<Arc> {
+  half = 0.8.asin()
+  [
+    Arc { center: Vector { y: 3.0 }, radius: 5, start: -pi / 2.0 - half, sweep: 2.0 * half },
+    Arc { center: Vector { y: -3.0 }, radius: 5, start: pi / 2.0 - half, sweep: 2.0 * half },
+  ]
+}
+
+fn tip(x: F64) -> Corner { Corner { name: "Tip", place: Vector { x } } }
+
+test "a corner is allowed only where it's marked" {
+  expect Mark.of([leaf()], [tip(-4.0), tip(4.0)], 1) is not none
+  expect Mark.of([leaf()], [tip(each(-4.0, 4.0))], 1) is none
+  expect Mark.of([leaf()], [tip(-4.0), tip(4.001)], 1) is none
+}
+
+test "an outline that's open or empty is refused, even if its ends are marked" {
+  expect Mark.of([[leaf()[0]]], [tip(-4.0), tip(4.0)], 1) is none
+  expect Mark.of([[]], [], 1) is none
+}
+
+test "each radius counts once toward the limit" {
+  discs: List<List<Arc>> = [disc(0.0, 7), disc(20.0, 3), disc(40.0, 7)]
+  mark = Mark.of(discs, [], 2) else panic("refused")
+  expect mark.radii == [3, 7]
+  expect Mark.of(discs, [], 1) is none
+}
+
+test "an outline may be inside another, but may not cut across it" {
+  expect Mark.of([disc(0.0, 7), disc(2.0, 3)], [], 2) is not none
+  expect Mark.of([disc(0.0, 7), disc(5.0, 3)], [], 2) is none
+}
