@@ -1,0 +1,54 @@
+// How an animal is described: as circles that its outline winds round, like a thread round pegs.
+import ../geometry/circle { Circle }
+import ../geometry/vector { Vector }
+
+// One stop on the way round an outline. Pegs that share a name are the same circle, which the
+// outline touches twice. `bend` is how far the outline turns between this peg and the next, and
+// `part` names the optional circle that the peg disappears with.
+pub data Peg { name: Text, circle: Circle, bend: F64, part: Text? = none }
+
+pub fn Peg.is_point(self) -> Bool { @circle.radius == 0.0 }
+pub fn Peg.is_hollow(self) -> Bool { @circle.radius < 0.0 }
+
+// Lets simplifying remove this circle.
+pub fn Peg.optional(self) -> Peg { @part_of(@name) }
+
+// Ties a point or a hollow to the optional circle that it shapes, as a toe is tied to its knee.
+pub fn Peg.part_of(self, circle: Str) -> Peg { Peg { ..self, part: circle } }
+
+// The pegs of each outline, in clockwise order.
+pub data Figure { rings: List<List<Peg>> }
+
+// A rigid part of an animal. Its pegs are written where they are at rest, with bends in degrees,
+// and it carries them to where they are in the pose.
+pub data Bone { angle: F64 = 0.0, shift: Vector = Vector {} }
+
+// A bone that hangs on this one, and is turned clockwise about (x, y).
+pub fn Bone.hinge(self, x: F64, y: F64, degrees: F64) -> Bone {
+  angle = @angle + degrees.to_radians()
+  Bone { angle, shift: @place(x, y) - Vector { x, y }.rotated(angle) }
+}
+
+// A circle inside the body.
+pub fn Bone.circle(self, name: Str, x: F64, y: F64, radius: F64, bend: F64) -> Peg {
+  Peg { name, circle: Circle { center: @place(x, y), radius }, bend: bend.to_radians() }
+}
+
+// A circle outside the body, which presses a hollow into it.
+pub fn Bone.hollow(self, name: Str, x: F64, y: F64, radius: F64, bend: F64) -> Peg {
+  @circle(name, x, y, -radius, bend)
+}
+
+// A marked point, where the outline has a corner.
+pub fn Bone.point(self, name: Str, x: F64, y: F64, bend: F64) -> Peg {
+  @circle(name, x, y, 0.0, bend)
+}
+
+fn Bone.place(self, x: F64, y: F64) -> Vector { Vector { x, y }.rotated(@angle) + @shift }
+
+test "a bone carries the bones that hang on it" {
+  arm = Bone {}.hinge(10.0, 0.0, 90.0)
+  hand = arm.hinge(20.0, 0.0, 90.0)
+  finger = hand.point("Finger", 25.0, 0.0, 0.0)
+  expect finger.circle.center.distance_to(Vector { x: 5.0, y: 10.0 }) < 1e-9
+}

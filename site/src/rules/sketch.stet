@@ -1,0 +1,68 @@
+// The outline that an animal would have if any radius were allowed. The mark follows it as closely
+// as the short list lets it.
+import math { tau }
+import ../geometry/circle { bridge_with_bend }
+import ../geometry/vector { Vector, shortest_turn }
+import ./figure { Figure, Peg }
+
+// Neighbors are kept this far from the distance at which no arc could join them.
+const clearance = 1.5
+
+// A pose can make a sketch double back on a circle, by up to this many radians.
+const most_doubling_back = 1.2
+
+// A peg, with the pen's headings as it reaches it and as it leaves.
+pub data Stop { peg: Peg, arriving: F64, leaving: F64 }
+pub data Sketch { rings: List<List<Stop>> }
+
+// How far the pen turns at this stop, which is clockwise if it's positive.
+pub fn Stop.turn(self) -> F64 {
+  turn = @leaving - @arriving
+  if @peg.is_point() { return shortest_turn(turn) }
+  if turn == tau { return tau }
+  way = @peg.circle.radius.sign()
+  ((turn * way + most_doubling_back).floor_mod(tau) - most_doubling_back) * way
+}
+
+// Gives none if the figure's circles are too crowded to join.
+pub fn Sketch.of(figure: Figure) -> Sketch? {
+  var rings = List<List<Stop>>()
+  for pegs in figure.rings { rings.push(try trace_ring(pegs)) }
+  Sketch { rings }
+}
+
+pub fn Sketch.stops(self) -> List<Stop> { @rings.flat_map(ring => ring) }
+
+fn trace_ring(pegs: [Peg]) -> List<Stop>? {
+  var ring = pegs.map(peg => Stop { peg, arriving: 0.0, leaving: tau })
+  if ring.size == 1 { return ring }
+
+  make_room(edit ring)
+  for i in 0..ring.size {
+    next = (i + 1) % ring.size
+    found = try bridge_with_bend(ring[i].peg.circle, ring[next].peg.circle, ring[i].peg.bend)
+    ring[i].leaving = found.heading
+    ring[next].arriving = found.last_heading()
+  }
+
+  ring
+}
+
+// A pen can't pass from a circle to one that's inside it, or to a hollow that overlaps it. Where
+// neighbors are like that, this pushes the smaller one clear.
+pub fn make_room(edit ring: List<Stop>) {
+  // A push can crowd the neighbor on the other side, so go round a few times.
+  for step in 0..ring.size * 4 {
+    (one, other) = (ring[step % ring.size].peg, ring[(step + 1) % ring.size].peg)
+    is_smaller = one.circle.radius.abs() < other.circle.radius.abs()
+    (small, large) = if is_smaller { (one, other) } else { (other, one) }
+    gap = small.circle.center - large.circle.center
+    needed = (large.circle.radius - small.circle.radius).abs() + clearance
+    if gap.length() >= needed { continue }
+
+    center = large.circle.center + Vector.toward(gap.angle()) * needed
+    for edit stop in ring {
+      if stop.peg.name == small.name { stop.peg.circle.center = center }
+    }
+  }
+}
