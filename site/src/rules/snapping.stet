@@ -1,0 +1,42 @@
+// Gives each circle a size from the short list, and moves it so that the outline stays put.
+import ../geometry/circle { Circle, outward }
+import ../geometry/vector { Vector }
+import ./radii { nearest }
+import ./sketch { Sketch, Stop, make_room }
+
+// This holds a circle back from sliding far for little gain.
+const stiffness = 0.08
+
+// `thickening` also pushes the whole outline outward by that many units.
+pub fn snap(sketch: Sketch, radii: [Int], thickening: F64 = 0.0) -> Sketch {
+  var snapped = sketch
+  for edit ring in snapped.rings {
+    circles = ring.map(stop => {
+      touches = ring.filter(other => other.peg.name == stop.peg.name)
+      resized(stop.peg.circle, touches, radii, thickening)
+    })
+
+    for i, circle in circles { ring[i].peg.circle = circle }
+    if ring.size > 1 { make_room(edit ring) }
+  }
+
+  snapped
+}
+
+fn resized(circle: Circle, touches: [Stop], radii: [Int], thickening: F64) -> Circle {
+  (wanted, way) = (circle.radius + thickening, circle.radius.sign())
+  radius = F64(nearest(radii, max(wanted * way, 1.0))) * way
+  normals = touches.flat_map(
+    stop => [0.0, 0.5, 1.0].map(share => outward(stop.arriving + stop.turn() * share))
+  )
+  Circle { center: circle.center + step_along(normals) * (wanted - radius), radius }
+}
+
+// The step that comes closest to moving one unit along every one of these, by least squares.
+fn step_along(normals: [Vector]) -> Vector {
+  xx = normals.sum(it => it.x * it.x) + stiffness
+  yy = normals.sum(it => it.y * it.y) + stiffness
+  xy = normals.sum(it => it.x * it.y)
+  (x, y) = (normals.sum(it => it.x), normals.sum(it => it.y))
+  Vector { x: yy * x - xy * y, y: xx * y - xy * x } * (1.0 / (xx * yy - xy * xy))
+}
