@@ -10,6 +10,8 @@ import ../geometry/vector { shortest_turn }
 import ./mark { Corner }
 import ./sketch { Sketch, Stop }
 
+const dent_length = 60.0
+
 // The bridges so far, and how far they stray from the sketch.
 data Route { bridges: List<Bridge>, error: F64 }
 
@@ -60,10 +62,12 @@ fn can_follow(route: Route, stop: Stop, onward: Bridge) -> Bool {
   (turn_between(last, stop.peg.circle, onward) - stop.turn()).abs() < pi
 }
 
-// Roughly the square of how far the middle of the bridge is from where the sketch has it.
+// How far the bridge's ends point away from the sketch's. That shows more on a long bridge, but
+// even a very short one makes a dent.
 fn straying(bridge: Bridge, stop: Stop, next: Stop) -> F64 {
-  length = bridge.circle.radius * bridge.bend
-  ((bridge.bend - shortest_turn(next.arriving - stop.leaving)) * length / 8.0).powi(2)
+  at_start = shortest_turn(bridge.heading - stop.leaving)
+  at_end = shortest_turn(bridge.last_heading() - next.arriving)
+  (at_start.powi(2) + at_end.powi(2)) * (bridge.circle.radius * bridge.bend + dent_length)
 }
 
 fn turn_between(before: Bridge, circle: Circle, after: Bridge) -> F64 {

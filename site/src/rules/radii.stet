@@ -2,8 +2,11 @@
 import ../geometry/circle { bridge_with_bend }
 import ./sketch { Sketch }
 
-// An arc that's flatter than this looks no different, and would need a very long compass.
-const longest_radius = 900.0
+// Every list ends with this radius, which is flat enough for a leg and can reach across any gap.
+const long_radius = 900
+
+// The long radius serves any wish above this one.
+const flat_from = 600.0
 
 // A radius that the sketch would like, and how much it matters. The eye compares sizes by their
 // ratio, so the radius is kept as a logarithm.
@@ -17,7 +20,8 @@ data Plan { radii: List<Int>, error: F64 }
 
 // At most `most` whole radii, from the smallest up.
 pub fn choose_radii(sketch: Sketch, most: Int) -> List<Int> {
-  best_radii(wishes(sketch).sorted_by(wish => wish.size.ordered_bits()), most)
+  curved = wishes(sketch).filter(wish => wish.size < flat_from.ln())
+  best_radii(curved.sorted_by(wish => wish.size.ordered_bits()), most - 1) + [long_radius]
 }
 
 // The listed radius that's nearest to this one, by ratio.
@@ -36,16 +40,14 @@ fn wishes(sketch: Sketch) -> List<Wish> {
       if not stop.peg.is_point() { all.push(wish_for(circle.radius, 0.5 + stop.turn().abs())) }
 
       between = bridge_with_bend(circle, next, stop.peg.bend) else continue
-      all.push(wish_for(between.circle.radius, 0.4))
+      all.push(wish_for(between.circle.radius, between.bend.abs() / 2.0))
     }
   }
 
   all
 }
 
-fn wish_for(radius: F64, weight: F64) -> Wish {
-  Wish { size: min(radius.abs(), longest_radius).ln(), weight }
-}
+fn wish_for(radius: F64, weight: F64) -> Wish { Wish { size: radius.abs().ln(), weight } }
 
 // This is k-means in one dimension, which dynamic programming solves exactly. After each round,
 // `plans[n]` is the best plan for the first n wishes, with one more radius to spend.

@@ -8,9 +8,9 @@ fn discs(radii: [F64]) -> Sketch {
 
 test "sizes that are alike share their geometric mean" {
   sketch = discs([100.0, 9.0, 144.0, 16.0])
-  expect choose_radii(sketch, 2) == [12, 120]
-  expect choose_radii(sketch, 3) == [9, 16, 120]
-  expect choose_radii(sketch, 9) == [9, 16, 100, 144]
+  expect choose_radii(sketch, 3) == [12, 120, 900]
+  expect choose_radii(sketch, 4) == [9, 16, 120, 900]
+  expect choose_radii(sketch, 9) == [9, 16, 100, 144, 900]
 }
 
 test "a wish that matters more pulls the radius toward it" {
@@ -18,7 +18,7 @@ test "a wish that matters more pulls the radius toward it" {
 }
 
 test "the list rises, and is no longer than it may be" (first: u8, rest: List<u8>) {
-  most = each(1, 4)
+  most = each(1, 2, 5)
   radii = choose_radii(discs(([first] + rest).map(n => F64(n) + 1.0)), most)
   expect 1 <= radii.size <= most
   for i in 1..radii.size { expect radii[i - 1] < radii[i] }
