@@ -1,8 +1,5 @@
-import math { pi, tau }
-
-pub fn disc(x: F64, radius: Int) -> List<Arc> {
-  [Arc { center: Vector { x }, radius, start: 0.0, sweep: tau }]
-}
+import math { pi }
+import ./samples { disc }
 
 // Two arcs of radius 5, which meet at (-4, 0) and (4, 0).
 fn leaf() -> List<Arc> {

@@ -1,3 +1,6 @@
+import math { tau }
+import ../geometry/arc { Arc }
+import ../geometry/vector { Vector }
 import ./figure { Bone, Figure, Peg }
 import ./sketch { Sketch }
 
@@ -12,4 +15,8 @@ pub fn pear() -> Sketch {
   ]
   pip = bone.circle("Pip", 0, 0, 10, 0).optional()
   Sketch.of(Figure { rings: [ring, [pip]] }) else panic("the pear can't be sketched")
+}
+
+pub fn disc(x: F64, radius: Int) -> List<Arc> {
+  [Arc { center: Vector { x }, radius, start: 0.0, sweep: tau }]
 }
