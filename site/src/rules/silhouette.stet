@@ -3,7 +3,7 @@ import math { pi }
 import ../geometry/arc { Arc }
 import ../geometry/bounds { Bounds }
 
-const line_gap = 2.0
+const line_gap = 1.0
 
 // Corners often have whole coordinates, and a line through one might count it once or twice. This
 // offset keeps the lines away from them.

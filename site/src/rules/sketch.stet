@@ -66,3 +66,23 @@ pub fn make_room(edit ring: List<Stop>) {
     }
   }
 }
+
+// The names of the circles that simplifying may remove.
+pub fn Sketch.optional_circles(self) -> List<Text> {
+  claim every stop in @stops() {
+    if stop.peg.part is some(name) { result.has(name) }
+  }
+
+  var names = List<Text>()
+  for stop in @stops() {
+    if stop.peg.part is some(name) and not names.has(name) { names.push(name) }
+  }
+
+  names
+}
+
+// Leaves out an optional circle, and the points and hollows that are part of it.
+pub fn Sketch.without(self, circle: Str) -> Sketch {
+  rings = @rings.map(ring => ring.filter(stop => stop.peg.part != circle))
+  Sketch { rings: rings.filter(ring => not ring.is_empty()) }
+}

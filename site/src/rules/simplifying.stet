@@ -1,0 +1,76 @@
+// Removes the optional circles one by one, always taking the one that will be missed least.
+import ./joining { corners, join }
+import ./mark { Mark }
+import ./silhouette { changed_area }
+import ./sketch { Sketch }
+
+// A mark, with the snapped circles that it was drawn from.
+pub data Version { sketch: Sketch, mark: Mark }
+
+// The removal of a circle, the area of the silhouette that it changed, and what was left.
+pub data Step { circle: Text, area: Int, left: Version }
+
+pub fn Version.of(sketch: Sketch, radii: [Int]) -> Version? {
+  claim if result is some(version) { version.is_drawn_from(sketch, radii) }
+
+  mark = try Mark.of(try join(sketch, radii), corners(sketch), radii.size)
+  Version { sketch, mark }
+}
+
+pub spec fn Version.is_drawn_from(self, sketch: Sketch, radii: [Int]) -> Bool {
+  identical(@sketch, sketch)
+    and identical(join(sketch, radii), some(@mark.outlines))
+    and @mark.radii.size <= radii.size
+}
+
+// The step removes an optional circle, and removing any other would have changed no less.
+pub spec fn is_gentlest(before: Version, step: Step, radii: [Int]) -> Bool {
+  before.sketch.optional_circles().has(step.circle)
+    and step.left.is_drawn_from(before.sketch.without(step.circle), radii)
+    and step.area == changed_area(before.mark.outlines, step.left.mark.outlines)
+    and every other in before.sketch.optional_circles() {
+      join(before.sketch.without(other), radii) is some(outlines)
+        and step.area <= changed_area(before.mark.outlines, outlines)
+    }
+}
+
+// Every step from the full version to one with no optional circles. Gives none if some circle
+// can't be removed cleanly, since skipping it would break the order.
+pub fn simplify(full: Version, radii: [Int]) -> List<Step>? {
+  claim if result is some(steps) { are_gentlest(full, steps, radii) }
+  claim if result is some(steps) {
+    after(full, steps, steps.size).sketch.optional_circles().is_empty()
+  }
+
+  var steps = List<Step>()
+  loop {
+    invariant are_gentlest(full, steps, radii)
+
+    latest = after(full, steps, steps.size)
+    if latest.sketch.optional_circles().is_empty() { return steps }
+    step = try gentlest_step(latest, radii)
+    steps.push(step)
+  }
+}
+
+pub spec fn are_gentlest(full: Version, steps: [Step], radii: [Int]) -> Bool {
+  every i in 0..steps.size { is_gentlest(after(full, steps, i), steps[i], radii) }
+}
+
+// What's left after the first `count` steps.
+pub fn after(full: Version, steps: [Step], count: Int) -> read Version {
+  if count == 0 { full } else { steps[count - 1].left }
+}
+
+fn gentlest_step(before: Version, radii: [Int]) -> Step? {
+  claim if result is some(step) { is_gentlest(before, step, radii) }
+
+  var trials = List<(Text, Int)>()
+  for name in before.sketch.optional_circles() {
+    outlines = try join(before.sketch.without(name), radii)
+    trials.push((name, changed_area(before.mark.outlines, outlines)))
+  }
+
+  (circle, area) = try trials.min_by(trial => trial.1)
+  Step { circle, area, left: try Version.of(before.sketch.without(circle), radii) }
+}
