@@ -20,6 +20,9 @@ data Plan { radii: List<Int>, error: F64 }
 
 // At most `most` whole radii, from the smallest up.
 pub fn choose_radii(sketch: Sketch, most: Int) -> List<Int> {
+  require most >= 1
+  claim result.size <= most
+
   curved = wishes(sketch).filter(wish => wish.size < flat_from.ln())
   best_radii(curved.sorted_by(wish => wish.size.ordered_bits()), most - 1) + [long_radius]
 }
@@ -52,9 +55,14 @@ fn wish_for(radius: F64, weight: F64) -> Wish { Wish { size: radius.abs().ln(), 
 // This is k-means in one dimension, which dynamic programming solves exactly. After each round,
 // `plans[n]` is the best plan for the first n wishes, with one more radius to spend.
 fn best_radii(sorted: [Wish], most: Int) -> List<Int> {
+  require most >= 0
+  claim result.size <= most
+
   var plans = List.filled(sorted.size + 1, Plan { radii: [], error: F64.infinity() })
   plans[0].error = 0.0
-  for _ in 0..most {
+  for round in 0..most {
+    invariant every plan in plans { plan.radii.size <= round }
+
     plans = List.filled_by(plans.size, n => improve(plans, sorted[..n]))
   }
 
@@ -63,6 +71,8 @@ fn best_radii(sorted: [Wish], most: Int) -> List<Int> {
 
 // Tries each run of the largest wishes as a group of its own.
 fn improve(plans: [Plan], sorted: [Wish]) -> Plan {
+  claim any plan in plans { result.radii.size <= plan.radii.size + 1 }
+
   var best = plans[sorted.size], group = Group {}
   for first, wish in reverse sorted {
     group.add(wish)

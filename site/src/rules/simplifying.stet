@@ -14,13 +14,20 @@ pub fn Version.of(sketch: Sketch, radii: [Int]) -> Version? {
   claim if result is some(version) { version.is_drawn_from(sketch, radii) }
 
   mark = try Mark.of(try join(sketch, radii), corners(sketch), radii.size)
+  if not mark.radii.all(radius => radii.has(radius)) { return none }
   Version { sketch, mark }
+}
+
+pub spec fn Version.keeps_to(self, radii: [Int]) -> Bool {
+  @mark.radii.size <= radii.size and every outline in @mark.outlines {
+    every arc in outline { radii.has(arc.radius) }
+  }
 }
 
 pub spec fn Version.is_drawn_from(self, sketch: Sketch, radii: [Int]) -> Bool {
   identical(@sketch, sketch)
     and identical(join(sketch, radii), some(@mark.outlines))
-    and @mark.radii.size <= radii.size
+    and @keeps_to(radii)
 }
 
 // The step removes an optional circle, and removing any other would have changed no less.

@@ -1,0 +1,36 @@
+import ../rules/figure { Figure }
+import ./flamingo
+
+pub const farthest = 20
+
+// A slider's position, where 0 is the animal at rest.
+pub type Setting = Int where -farthest <= it <= farthest
+
+// What each of the three settings moves depends on the animal.
+pub type Pose = [Setting; 3]
+
+pub table Animal | label: Str {
+  flamingo       | "Flamingo"
+}
+
+// A slider's name, and the words for its two ends.
+pub data Joint { name: Str, low: Str, high: Str }
+
+pub fn Animal.joints(self) -> [Joint; 3] {
+  match self {
+    :flamingo => [
+      joint("Neck", "drawn back", "reaching"), joint("Head", "bowed", "raised"),
+      joint("Leg", "dangling", "tucked"),
+    ]
+  }
+}
+
+pub fn Animal.figure(self, pose: Pose, plumpness: Setting) -> Figure {
+  (first, second, third, plump) = (share(pose[0]), share(pose[1]), share(pose[2]), share(plumpness))
+  match self {
+    :flamingo => flamingo.figure(first, second, third, plump)
+  }
+}
+
+fn joint(name: Str, low: Str, high: Str) -> Joint { Joint { name, low, high } }
+fn share(setting: Setting) -> F64 { F64(setting) / F64(farthest) }

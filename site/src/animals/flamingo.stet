@@ -1,0 +1,47 @@
+import ../rules/figure { Bone, Figure, Peg }
+
+// A flamingo on one leg, facing left. Each parameter runs from -1 to 1.
+pub fn figure(reach: F64, gaze: F64, lift: F64, plump: F64) -> Figure {
+  body = Bone {}
+  neck = body.hinge(372, 410, -6 - 12 * reach)
+  head = neck.hinge(372, 166, 6 + 17 * gaze + 8 * reach)
+  thigh = body.hinge(615, 640, -10 * lift)
+  shin = thigh.hinge(715, 765, 24 * lift)
+  belly = 16 * plump
+
+  outline: List<Peg> = [
+    head.point("Beak", 198, 322, 25),
+    head.circle("Bill", 208, 228, 52, -8).optional(),
+    head.circle("Head", 256, 146, 52, 25),
+    neck.circle("Crown", 366, 162, 106 + 4 * plump, 10),
+    body.hollow("Nape", 372, 406, 52, -8),
+    body.circle("Body", 560 + 24 * plump, 495, 140 + 28 * plump, 18),
+    body.point("Tail", 812 + belly, 590, -25),
+    body.hollow("Tail feather", 744 + belly, 584, 12, 8).optional(),
+    body.point("Plume", 768 + belly, 640 + belly, -25).part_of("Tail feather"),
+    body.hollow("Rump", 654, 642 + belly, 12, -8).part_of("Raised knee"),
+    thigh.circle("Raised knee", 715, 765, 12, -6).optional(),
+    shin.hollow("Sole", 622, 834, 12, 8).part_of("Raised knee"),
+    shin.point("Raised toe", 618, 890, 35).part_of("Raised knee"),
+    shin.circle("Ankle", 600, 820, 12, -6).part_of("Raised knee"),
+    thigh.point("Crook", 692, 762, -8).part_of("Raised knee"),
+    body.hollow("Groin", 586, 650 + belly, 12, 4).part_of("Raised knee"),
+    body.hollow("Hip", 554, 650 + belly, 12, -8),
+    body.circle("Shank", 529, 800, 12, -8),
+    body.circle("Heel", 528, 958, 12, 6),
+    body.point("Toe", 440, 970, 10),
+    body.hollow("Instep", 505, 934, 12, -8).optional(),
+    body.circle("Shank", 529, 800, 12, -8),
+    body.hollow("Thigh", 464, 678 + belly, 52, 18),
+    body.circle("Breast", 396 + 6 * plump, 448 + 6 * plump, 134 + 18 * plump, 12),
+    neck.hollow("Throat", 370, 166, 52, -8),
+    head.circle("Head", 256, 146, 52, -8),
+    head.hollow("Chin", 262, 256, 52, -8).optional(),
+  ]
+  wing: List<Peg> = [
+    body.point("Wing tip", 700 + belly, 520, 8).part_of("Wing"),
+    body.circle("Wing", 574 + belly, 420, 140, 6).optional(),
+    body.point("Shoulder", 444 + belly, 480, -42).part_of("Wing"),
+  ]
+  Figure { rings: [outline, wing, [head.circle("Eye", 252, 142, 12, 0).optional()]] }
+}

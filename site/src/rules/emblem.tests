@@ -1,0 +1,57 @@
+import ./joining { join }
+import ./pixels { differing_pixels }
+import ./silhouette { area }
+
+// Easing ends at rest, so this is what shows that there's an emblem for every setting.
+test "every animal can be drawn at rest, at every plumpness and limit" {
+  set_time_limit(5m)
+  for animal in Animal.all {
+    for plumpness in -farthest..=farthest {
+      for most_radii in 4..=9 {
+        expect Emblem.of(Shape { animal, plumpness, most_radii }).steps.size == 7
+      }
+    }
+  }
+}
+
+test "all of an emblem's marks together keep within the limit" (shape: Shape) {
+  emblem = Emblem.of(shape)
+  versions = emblem.steps.map(step => step.left) + [emblem.full, emblem.tiny]
+  arcs = versions.flat_map(version => version.mark.outlines).flat_map(outline => outline)
+  expect Set.of(arcs.map(arc => arc.radius)).size <= shape.most_radii
+}
+
+test "counting pixels agrees that each step changes the silhouette least" {
+  set_time_limit(2m)
+  for animal in Animal.all {
+    emblem = Emblem.of(Shape { animal, pose: [12, -7, 16], plumpness: 9 })
+    for i, step in emblem.steps {
+      before = emblem.simplified(i)
+      changed = differing_pixels(before.mark.outlines, step.left.mark.outlines)
+      expect (step.area - changed).abs() <= 10 + changed / 100
+      for circle in before.sketch.optional_circles() {
+        other_way = join(before.sketch.without(circle), emblem.radii) else panic("not joined")
+        expect changed <= differing_pixels(before.mark.outlines, other_way)
+      }
+    }
+  }
+}
+
+test "the tiny mark is one piece, with no optional circles, and is bolder" {
+  for animal in Animal.all {
+    emblem = Emblem.of(Shape { animal })
+    expect emblem.tiny.mark.outlines.size == 1 and emblem.tiny.sketch.optional_circles().is_empty()
+    expect area(emblem.tiny.mark.outlines) > area(emblem.simplified(7).mark.outlines)
+  }
+}
+
+test "a plumper animal covers more" {
+  for animal in Animal.all {
+    areas =
+      [-20, 0, 20].map(plumpness => area(Emblem.of(Shape { animal, plumpness }).full.mark.outlines))
+    expect areas[0] * 11 / 10 < areas[1] and areas[1] * 11 / 10 < areas[2]
+  }
+}
+
+expect eased([20, -2, -9], 3) == [17, 0, -6]
+expect eased([20, -20, 5], farthest) == [0, 0, 0]
