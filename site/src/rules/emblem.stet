@@ -6,7 +6,10 @@ import ./sketch { Sketch }
 import ./snapping { snap }
 
 // With fewer than four radii, an eye, a head, a body and a leg can't each have one.
-pub type RadiusLimit = Int where 4 <= it <= 9
+pub const tightest_limit = 4
+pub const loosest_limit = 9
+
+pub type RadiusLimit = Int where tightest_limit <= it <= loosest_limit
 
 pub data Shape {
   animal: Animal = :flamingo,

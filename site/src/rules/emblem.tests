@@ -7,7 +7,7 @@ test "every animal can be drawn at rest, at every plumpness and limit" {
   set_time_limit(5m)
   for animal in Animal.all {
     for plumpness in -farthest..=farthest {
-      for most_radii in 4..=9 {
+      for most_radii in tightest_limit..=loosest_limit {
         expect Emblem.of(Shape { animal, plumpness, most_radii }).steps.size == 7
       }
     }

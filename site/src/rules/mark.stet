@@ -34,6 +34,8 @@ pub fn Mark.of(outlines: List<List<Arc>>, corners: List<Corner>, most_radii: Int
   Mark { outlines, corners, radii }
 }
 
+pub fn Mark.arcs(self) -> List<Arc> { @outlines.flat_map(outline => outline) }
+
 fn distinct_radii(outlines: [List<Arc>]) -> List<Int> {
   claim every outline in outlines {
     every arc in outline { result.has(arc.radius) }

@@ -1,0 +1,18 @@
+import ../geometry/bounds { Bounds }
+import ../rules/mark { Mark }
+
+// The square of the plane that a picture shows.
+pub data Frame { left: F64, top: F64, side: F64 }
+
+// A square with the mark in its middle. `margin` is a share of the mark's longer side.
+pub fn Frame.around(mark: Mark, margin: F64) -> Frame {
+  box = Bounds.of(mark.arcs())
+  side = (box.longer_side() * (1.0 + 2.0 * margin)).round()
+  Frame {
+    left: (box.middle().x - side / 2.0).round(),
+    top: (box.middle().y - side / 2.0).round(),
+    side,
+  }
+}
+
+pub fn Frame.view_box(self) -> Text { "{@left} {@top} {@side} {@side}" }

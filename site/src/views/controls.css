@@ -1,0 +1,7 @@
+aside { display: grid; gap: 1.1rem; align-content: start; }
+fieldset { display: grid; gap: 0.45rem; margin: 0; padding: 0; border: 0; min-width: 0; }
+legend { margin-bottom: 0.45rem; padding: 0; font: var(--caption); letter-spacing: 0.12em; text-transform: uppercase; color: var(--muted-foreground); }
+
+.slider { display: grid; grid-template-columns: auto 1fr; gap: 0; align-items: baseline; }
+.slider input { grid-column: 1 / -1; width: 100%; margin: 0; accent-color: var(--ink); }
+.reading { justify-self: end; font-size: 0.8rem; font-weight: 400; font-variant-numeric: tabular-nums; color: var(--muted-foreground); }

@@ -1,0 +1,70 @@
+import ../animals/animal { Setting, farthest }
+import ../design { simplest }
+import ../rules/emblem { loosest_limit, tightest_limit }
+import ../studio
+
+pub view Controls() {
+  <aside aria-label="Controls">
+    <fieldset>
+      <legend>"Pose"</legend>
+      for i, joint in studio.shape.animal.joints() key i {
+        <Slider
+          label={joint.name}
+          reading={in_words(studio.shape.pose[i], joint.low, joint.high)}
+          low={-farthest}
+          high={farthest}
+          position={studio.shape.pose[i]}
+          on.slide={studio.preview(it => it.shape.pose[i] = value)}
+        />
+      }
+    </fieldset>
+    <fieldset>
+      <legend>"Build"</legend>
+      <Slider
+        label="Plumpness"
+        reading={in_words(studio.shape.plumpness, "lean", "plump")}
+        low={-farthest}
+        high={farthest}
+        position={studio.shape.plumpness}
+        on.slide={studio.preview(it => it.shape.plumpness = value)}
+      />
+      <Slider
+        label="Simplicity"
+        reading="{studio.chosen.simplicity} of {simplest} removed"
+        low={0}
+        high={simplest}
+        position={studio.chosen.simplicity}
+        on.slide={studio.preview(it => it.simplicity = value)}
+      />
+      <Slider
+        label="Radii"
+        reading="at most {studio.shape.most_radii}"
+        low={tightest_limit}
+        high={loosest_limit}
+        position={studio.shape.most_radii}
+        on.slide={studio.preview(it => it.shape.most_radii = value)}
+      />
+    </fieldset>
+  </aside>
+}
+
+view Slider(label: Str, reading: Str, low: Int, high: Int, position: Int, on.slide: Int) {
+  <label class="slider">
+    <span>{label}</span>
+    <span class="reading">{reading}</span>
+    <input
+      type="range"
+      aria-label={label}
+      aria-valuetext={reading}
+      min={low}
+      max={high}
+      value={position}
+      on.input={on.slide(value)}
+    />
+  </label>
+}
+
+fn in_words(setting: Setting, low: Str, high: Str) -> Text {
+  if setting == 0 { return "natural" }
+  "{setting.abs() * 100 / farthest}% {if setting < 0 { low } else { high }}"
+}
