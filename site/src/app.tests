@@ -32,3 +32,24 @@ test "the mark has no more radii than the dial allows" {
     expect limit - 1 <= radii_in(shown_path(tab)).size <= limit
   }
 }
+
+test "choosing another animal renames the sliders, and keeps their settings" {
+  tab = open_tab("/")
+  tab.type("Leg", "10")
+  tab.click("Fox")
+  expect tab.texts(css(".animals [aria-pressed=true]")) == ["Fox"]
+  expect tab.value("Tail") == "10" and not tab.is_visible("Leg")
+  expect shown_path(tab) == path_for(Shape { animal: :fox, pose: [0, 0, 10] })
+}
+
+test "a pose that four radii can't draw is eased, and the page says so" {
+  note = "These radii can't quite draw that pose, so it's been eased."
+  tab = open_tab("/")
+  tab.type("Neck", "-20")
+  tab.type("Head", "-20")
+  tab.type("Plumpness", "20")
+  expect not tab.is_visible(note)
+  tab.type("Radii", "4")
+  expect tab.is_visible(note)
+  expect shown_path(tab) == path_for(Shape { pose: [-15, -15, 0], plumpness: 20, most_radii: 4 })
+}

@@ -1,5 +1,6 @@
 import ../rules/figure { Figure }
 import ./flamingo
+import ./fox
 
 pub const farthest = 20
 
@@ -11,6 +12,7 @@ pub type Pose = [Setting; 3]
 
 pub table Animal | label: Str {
   flamingo       | "Flamingo"
+  fox            | "Fox"
 }
 
 // A slider's name, and the words for its two ends.
@@ -22,6 +24,10 @@ pub fn Animal.joints(self) -> [Joint; 3] {
       joint("Neck", "drawn back", "reaching"), joint("Head", "bowed", "raised"),
       joint("Leg", "dangling", "tucked"),
     ]
+    :fox => [
+      joint("Head", "sniffing", "gazing up"), joint("Ears", "laid back", "pricked"),
+      joint("Tail", "curled in", "swept out"),
+    ]
   }
 }
 
@@ -29,6 +35,7 @@ pub fn Animal.figure(self, pose: Pose, plumpness: Setting) -> Figure {
   (first, second, third, plump) = (share(pose[0]), share(pose[1]), share(pose[2]), share(plumpness))
   match self {
     :flamingo => flamingo.figure(first, second, third, plump)
+    :fox => fox.figure(first, second, third, plump)
   }
 }
 

@@ -38,7 +38,10 @@ pub fn bridge_with_bend(from: Circle, to: Circle, bend: F64) -> Bridge? {
   tangent_squared = from.center.distance_to(to.center).powi(2) - difference.powi(2)
   if tangent_squared <= 0.0 { return none }
 
+  // No arc is straight, so a bend of nothing is drawn as a very slight one.
+  turn = max(bend.abs(), 1e-4).copysign(bend)
+
   // This is the law of cosines in `bridge`, solved for the radius.
-  root = (difference.powi(2) + tangent_squared / (bend / 2.0).sin().powi(2)).sqrt()
-  bridge(from, to, (from.radius + to.radius + root * bend.sign()) / 2.0)
+  root = (difference.powi(2) + tangent_squared / (turn / 2.0).sin().powi(2)).sqrt()
+  bridge(from, to, (from.radius + to.radius + root * turn.sign()) / 2.0)
 }

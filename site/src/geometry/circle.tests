@@ -29,3 +29,8 @@ test "a bridge can be chosen by its bend" {
   found = bridge_with_bend(on_axis(0.0, 30.0), to, bend) else panic("no bridge")
   expect found.bend.is_near(bend, 1e-9)
 }
+
+test "a bend of nothing gives a bridge that's all but straight" {
+  found = bridge_with_bend(on_axis(0.0, 30.0), on_axis(100.0, 30.0), 0.0) else panic("no bridge")
+  expect found.bend.abs() < 0.001 and found.heading.abs() < 0.001
+}

@@ -5,3 +5,9 @@ legend { margin-bottom: 0.45rem; padding: 0; font: var(--caption); letter-spacin
 .slider { display: grid; grid-template-columns: auto 1fr; gap: 0; align-items: baseline; }
 .slider input { grid-column: 1 / -1; width: 100%; margin: 0; accent-color: var(--ink); }
 .reading { justify-self: end; font-size: 0.8rem; font-weight: 400; font-variant-numeric: tabular-nums; color: var(--muted-foreground); }
+
+.animals { display: grid; grid-template-columns: repeat(4, minmax(0, 1fr)); gap: 0.3rem; }
+.animals button { display: grid; gap: 0.3rem; justify-content: center; justify-items: center; padding: 0.6rem 0 0.4rem; border-radius: 10px; font-size: 0.78rem; }
+.animals button:hover { background: rgb(0 0 0 / 0.06); }
+.animals button[aria-pressed="true"] { background: var(--ink); color: white; }
+.animals span { width: 2.5rem; }

@@ -1,10 +1,15 @@
-import ../animals/animal { Setting, farthest }
+import ../animals/animal { Animal, Setting, farthest }
 import ../design { simplest }
-import ../rules/emblem { loosest_limit, tightest_limit }
+import ../drawings/frame { Frame }
+import ../drawings/solid { Solid }
+import ../rules/emblem { Emblem, Shape, loosest_limit, tightest_limit }
 import ../studio
 
 pub view Controls() {
   <aside aria-label="Controls">
+    <div class="animals" role="group" aria-label="Animal">
+      for animal in Animal.all { <AnimalButton animal={animal}/> }
+    </div>
     <fieldset>
       <legend>"Pose"</legend>
       for i, joint in studio.shape.animal.joints() key i {
@@ -46,6 +51,26 @@ pub view Controls() {
       />
     </fieldset>
   </aside>
+}
+
+view AnimalButton(animal: Animal) {
+  live mark = Emblem.of(Shape { animal }).tiny.mark
+
+  <button
+    class="plain"
+    aria-pressed={studio.shape.animal == animal}
+    on.click={studio.preview(it => it.shape.animal = animal)}
+  >
+    <span aria-hidden="true">
+      <Solid
+        mark={@mark}
+        frame={Frame.around(@mark, 0.0)}
+        color="currentColor"
+        label={animal.label}
+      />
+    </span>
+    {animal.label}
+  </button>
 }
 
 view Slider(label: Str, reading: Str, low: Int, high: Int, position: Int, on.slide: Int) {

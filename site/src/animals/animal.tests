@@ -1,0 +1,68 @@
+// An outline can keep every rule and still be a poor animal. These tests look for that at the ends
+// of the sliders, where it's likeliest.
+import ../geometry/arc { Arc }
+import ../geometry/vector { Vector }
+import ../rules/emblem { Emblem, Shape }
+import ../rules/pixels { is_inside }
+
+const spacing = 4.0
+
+fn extreme_shapes(animal: Animal) -> List<Shape> {
+  var shapes = List<Shape>()
+  for ends in 0..16 {
+    at = [1, 2, 4, 8].map(bit => if (ends & bit) == 0 { -farthest } else { farthest })
+    for most_radii in [4, 6, 9] {
+      shapes.push(Shape { animal, pose: [at[0], at[1], at[2]], plumpness: at[3], most_radii })
+    }
+  }
+
+  shapes
+}
+
+fn points_along(outline: [Arc]) -> List<Vector> {
+  outline.flat_map(arc => {
+    count = (arc.length() / spacing).round().to_int_clamped(low: 0)
+    List.filled_by(count, i => arc.point(F64(i) / F64(count)))
+  })
+}
+
+// A place where the outline comes back to within 6 units of itself, after going at least 160.
+fn pinch(outline: [Arc]) -> Vector? {
+  points = points_along(outline)
+  for i, point in points {
+    for j in i + 40..min(points.size, points.size + i - 40) {
+      if point.distance_to(points[j]) < 6.0 { return point }
+    }
+  }
+
+  none
+}
+
+test "an extreme pose has no pinch, keeps its eye, and is only eased at the tightest limit" {
+  set_time_limit(5m)
+  for shape in Animal.all.flat_map(extreme_shapes) {
+    emblem = Emblem.of(shape)
+    outlines = emblem.full.mark.outlines
+    expect emblem.pose == shape.pose or shape.most_radii == 4
+    expect is_inside(outlines[0], outlines[outlines.size - 1][0].center)
+    for removed in [0, 7] {
+      expect (shape, pinch(emblem.simplified(removed).mark.outlines[0])) == (shape, none)
+    }
+  }
+}
+
+test "pegs that share a name are the same circle" (animal: Animal, pose: Pose, plumpness: Setting) {
+  pegs = animal.figure(pose, plumpness).rings.flat_map(ring => ring)
+  for peg in pegs {
+    expect pegs.all(other => other.name != peg.name or other.circle == peg.circle)
+  }
+}
+
+test "each slider moves some peg by a good way" {
+  animal = each(Animal.all)
+  var pose: Pose = [0, 0, 0]
+  pose[each(0..3)] = each(-farthest, farthest)
+  (rest, posed) = (animal.figure([0, 0, 0], 0).rings[0], animal.figure(pose, 0).rings[0])
+  moves = List.filled_by(rest.size, i => rest[i].circle.center.distance_to(posed[i].circle.center))
+  expect moves.any(distance => distance > 30.0)
+}
