@@ -1,6 +1,7 @@
 import ../rules/figure { Figure }
 import ./flamingo
 import ./fox
+import ./whale
 
 pub const farthest = 20
 
@@ -13,6 +14,7 @@ pub type Pose = [Setting; 3]
 pub table Animal | label: Str {
   flamingo       | "Flamingo"
   fox            | "Fox"
+  whale          | "Whale"
 }
 
 // A slider's name, and the words for its two ends.
@@ -28,6 +30,10 @@ pub fn Animal.joints(self) -> [Joint; 3] {
       joint("Head", "sniffing", "gazing up"), joint("Ears", "laid back", "pricked"),
       joint("Tail", "curled in", "swept out"),
     ]
+    :whale => [
+      joint("Body", "diving", "breaching"), joint("Tail", "trailing", "raised"),
+      joint("Flipper", "spread", "folded"),
+    ]
   }
 }
 
@@ -36,6 +42,7 @@ pub fn Animal.figure(self, pose: Pose, plumpness: Setting) -> Figure {
   match self {
     :flamingo => flamingo.figure(first, second, third, plump)
     :fox => fox.figure(first, second, third, plump)
+    :whale => whale.figure(first, second, third, plump)
   }
 }
 
