@@ -2,6 +2,7 @@ import ../rules/figure { Figure }
 import ./flamingo
 import ./fox
 import ./whale
+import ./hare
 
 pub const farthest = 20
 
@@ -15,6 +16,7 @@ pub table Animal | label: Str {
   flamingo       | "Flamingo"
   fox            | "Fox"
   whale          | "Whale"
+  hare           | "Hare"
 }
 
 // A slider's name, and the words for its two ends.
@@ -34,6 +36,10 @@ pub fn Animal.joints(self) -> [Joint; 3] {
       joint("Body", "diving", "breaching"), joint("Tail", "trailing", "raised"),
       joint("Flipper", "spread", "folded"),
     ]
+    :hare => [
+      joint("Body", "landing", "springing"), joint("Ears", "streaming", "pricked"),
+      joint("Legs", "gathered", "stretched"),
+    ]
   }
 }
 
@@ -43,6 +49,7 @@ pub fn Animal.figure(self, pose: Pose, plumpness: Setting) -> Figure {
     :flamingo => flamingo.figure(first, second, third, plump)
     :fox => fox.figure(first, second, third, plump)
     :whale => whale.figure(first, second, third, plump)
+    :hare => hare.figure(first, second, third, plump)
   }
 }
 

@@ -1,7 +1,17 @@
 .stage { display: grid; grid-template-columns: 1fr 1fr; overflow: hidden; border-radius: 14px; }
 
-figure { position: relative; min-width: 0; margin: 0; }
-figcaption { position: absolute; inset: 1rem auto auto 1.1rem; font: var(--caption); letter-spacing: 0.12em; text-transform: uppercase; color: inherit; }
-.note { position: absolute; inset: auto 1rem 0.6rem; margin: 0; font-size: 0.8rem; text-align: center; }
+figure { position: relative; display: grid; grid-template: 1fr auto / minmax(0, 1fr); gap: 0; min-width: 0; margin: 0; }
+figure > div { position: relative; }
+figcaption { position: absolute; inset: 1.1rem auto auto 1.1rem; margin: 0; font: var(--caption); letter-spacing: 0.12em; text-transform: uppercase; color: inherit; }
 
-#mark { background: color-mix(in srgb, var(--ink) 13%, white); }
+.solid { background: color-mix(in srgb, var(--ink) 13%, white); color: color-mix(in srgb, var(--ink) 60%, black); }
+.drawing { background: #15202f; color: #b4bfcf; }
+
+.note { position: absolute; inset: auto 0.5rem 0.4rem; margin: 0; font-size: 0.75rem; text-align: center; }
+.strip { display: flex; gap: 0.2rem; align-items: center; justify-content: center; height: 4.75rem; padding: 0 0.75rem; border-top: 1px solid color-mix(in srgb, currentColor 18%, transparent); }
+
+.radii button { display: grid; flex: 0 1 4rem; gap: 0; justify-content: center; justify-items: center; min-width: 0; padding: 0.35rem 0; border: 1px solid transparent; border-radius: 8px; line-height: 1.25; }
+.radii button:hover { background: rgb(255 255 255 / 0.08); }
+.radii button[aria-pressed="true"] { border-color: currentColor; background: none; }
+.radii b { font: 500 1.3rem/1.2 var(--font-heading); }
+.radii small { font-size: 0.68rem; color: #b4bfcf; white-space: nowrap; }

@@ -1,10 +1,19 @@
+import ../drawings/construction { Construction }
+import ../drawings/plan { circles, families }
 import ../drawings/solid { Solid }
 import ../studio
 
 pub view Stage() {
   <section class="stage" aria-label="Emblem">
-    <figure id="mark">
-      <figcaption>"The mark"</figcaption>
+    <MarkPanel/>
+    <ConstructionPanel/>
+  </section>
+}
+
+view MarkPanel() {
+  <figure class="solid">
+    <figcaption>"The mark"</figcaption>
+    <div id="mark">
       <Solid
         mark={studio.version.mark}
         frame={studio.stage}
@@ -14,6 +23,52 @@ pub view Stage() {
       if studio.drawn.pose != studio.shape.pose {
         <p class="note">"These radii can't quite draw that pose, so it's been eased."</p>
       }
-    </figure>
-  </section>
+    </div>
+  </figure>
+}
+
+view ConstructionPanel() {
+  var pressed: Int? = none
+
+  live mark = studio.version.mark
+
+  // A radius can leave the list while its button is pressed.
+  live singled_out = if @pressed is some(radius) and @mark.radii.has(radius) {
+    @pressed
+  } else {
+    none
+  }
+
+  <figure class="drawing">
+    <figcaption>"Its construction"</figcaption>
+    <div id="construction">
+      <svg viewBox={studio.stage.view_box()} role="img" aria-label="The circles behind the mark">
+        <Construction
+          version={studio.version}
+          listed={studio.drawn.radii}
+          paper={:night}
+          singled_out={@singled_out}
+        />
+      </svg>
+      <p class="note">
+        "{circles(studio.version).size} circles · {@mark.arcs().size} arcs · "
+        "{@mark.radii.size} radii · {@mark.corners.size} marked points ◇"
+      </p>
+    </div>
+    <div class="strip radii" role="group" aria-label="Single out a radius">
+      for family in families(studio.version, studio.drawn.radii) {
+        is_pressed = @singled_out == family.radius
+        <button
+          class="plain"
+          aria-label="Radius {family.radius}"
+          aria-pressed={is_pressed}
+          style.color="oklch(78% 0.14 {family.hue})"
+          on.click={@pressed = if is_pressed { none } else { family.radius }}
+        >
+          <b>"{family.radius}"</b>
+          <small>{family.arcs.size.with_noun("arc", "arcs")}</small>
+        </button>
+      }
+    </div>
+  </figure>
 }

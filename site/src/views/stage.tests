@@ -1,0 +1,74 @@
+import test_tabs { BrowserTab, css, open_tab }
+import ../drawings/reading { corners_in, numbers_in, radii_in, read_outlines }
+import ../geometry/vector { Vector }
+import ../steps { shown_path }
+
+with test_tabs
+
+fn number_at(tab: BrowserTab, selector: Str, name: Str) -> F64 {
+  (tab.attribute(css(selector), name) else "").to_float() else panic("{selector} has no {name}")
+}
+
+test "the counts under the construction are those of the drawing" {
+  tab = open_tab("/")
+
+  // The flamingo's outline has 27 pegs, of which 6 are points and 2 are second visits. So it has 27
+  // bridges and 21 arcs on circles. The wing adds 4 arcs and 2 points, and the eye is one arc.
+  expect tab.is_visible("21 circles · 53 arcs · 6 radii · 8 marked points ◇")
+  expect tab.count(css("#construction .family circle")) == 21
+  expect tab.count(css("#construction .family circle[stroke-dasharray]")) == 10
+  expect tab.texts(css(".radii small")).sum(text => numbers_in(text.cut(' ').0)[0]) == 53.0
+  expect tab.texts(css("#construction text")) == ["Beak", "Tail", "Plume", "Raised toe", "Toe"]
+
+  tab.type("Simplicity", "7")
+  expect tab.is_visible("10 circles · 27 arcs · 6 radii · 3 marked points ◇")
+}
+
+test "the construction lists the mark's radii, and has a diamond for each of its corners" {
+  tab = open_tab("/")
+  tab.click(each("Flamingo", "Fox", "Whale", "Hare"))
+  tab.type("Radii", "8")
+  for removed in ["0", "7"] {
+    tab.type("Simplicity", removed)
+    expect tab.texts(css(".radii b")) == radii_in(shown_path(tab)).map(radius => "{radius}")
+    expect tab.count(css("#construction .marked")) == corners_in(shown_path(tab)).size
+  }
+}
+
+test "the mark runs along every circle in the construction" {
+  tab = open_tab("/")
+  tab.click("Whale")
+  tab.type("Tail", "13")
+  strokes = read_outlines(shown_path(tab)).flat_map(outline => outline)
+  var checked = 0
+  for family in 1..=tab.count(css("#construction .family")) {
+    group = "#construction .family:nth-of-type({family}) circle"
+    for n in 1..=tab.count(css(group)) {
+      values = ["cx", "cy", "r"].map(name => number_at(tab, "{group}:nth-of-type({n})", name))
+      (center, radius) = (Vector { x: values[0], y: values[1] }, values[2])
+      expect strokes.any(
+        stroke => stroke.radius == radius
+          and [stroke.from, stroke.to].all(end => end.distance_to(center).is_near(radius, 0.02))
+      )
+      checked += 1
+    }
+  }
+
+  expect checked == 14
+}
+
+test "a radius is singled out until it's pressed again, or leaves the list" {
+  faded = css("#construction .family[opacity='0.13']")
+  tab = open_tab("/")
+  tab.click("Whale")
+  tab.click("Radius 12")
+  expect tab.count(faded) == 5
+  expect tab.count(css("#construction .family[opacity='1'] circle[r='12']")) == 4
+  tab.click("Radius 12")
+  expect tab.count(faded) == 0
+
+  // All of the whale's smallest circles are optional.
+  tab.click("Radius 12")
+  tab.type("Simplicity", "7")
+  expect tab.count(faded) == 0 and not tab.is_visible("Radius 12")
+}
