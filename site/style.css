@@ -17,6 +17,8 @@ svg[role="img"] { display: block; width: 100%; height: auto; }
 
 h1 { margin: 0; font-size: 2rem; font-weight: 500; line-height: 1.1; }
 h1 em { color: var(--ink); }
+h2 { margin: 0; font-size: 1.35rem; font-weight: 500; }
+section > hgroup { display: flex; flex-flow: row wrap; gap: 0 1rem; align-items: baseline; margin-bottom: 0.6rem; }
 hgroup p { margin: 0.15rem 0 0; color: var(--muted-foreground); }
 
 main { display: grid; grid-template-columns: 17rem minmax(0, 1fr); gap: 1.25rem 2.25rem; align-items: start; }

@@ -1,4 +1,5 @@
 import ./views/controls { Controls }
+import ./views/ladder { Ladder }
 import ./views/stage { Stage }
 
 view Page() {
@@ -12,6 +13,7 @@ view Page() {
     <main>
       <Stage/>
       <Controls/>
+      <Ladder/>
     </main>
   </div>
 }

@@ -15,3 +15,8 @@ figcaption { position: absolute; inset: 1.1rem auto auto 1.1rem; margin: 0; font
 .radii button[aria-pressed="true"] { border-color: currentColor; background: none; }
 .radii b { font: 500 1.3rem/1.2 var(--font-heading); }
 .radii small { font-size: 0.68rem; color: #b4bfcf; white-space: nowrap; }
+
+.sizes { gap: 1.3rem; align-items: end; padding-bottom: 0.35rem; }
+.sizes span { align-self: center; font-size: 0.8rem; }
+.sizes div { flex: none; }
+.sizes small { display: block; font-size: 0.68rem; line-height: 1.4; text-align: center; color: inherit; }

@@ -1,4 +1,5 @@
 import ../drawings/construction { Construction }
+import ../drawings/frame { Frame }
 import ../drawings/plan { circles, families }
 import ../drawings/solid { Solid }
 import ../studio
@@ -24,7 +25,27 @@ view MarkPanel() {
         <p class="note">"These radii can't quite draw that pose, so it's been eased."</p>
       }
     </div>
+    <TinySizes/>
   </figure>
+}
+
+view TinySizes() {
+  live tiny = studio.drawn.tiny.mark
+
+  <div class="strip sizes">
+    <span>"For tiny sizes"</span>
+    for pixels in [48, 32, 24, 16] {
+      <div style.width="{pixels}px">
+        <Solid
+          mark={@tiny}
+          frame={Frame.around(@tiny, 0.01)}
+          color="#e0485c"
+          label="The tiny mark at {pixels} pixels"
+        />
+        <small>"{pixels}"</small>
+      </div>
+    }
+  </div>
 }
 
 view ConstructionPanel() {

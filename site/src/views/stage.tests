@@ -72,3 +72,12 @@ test "a radius is singled out until it's pressed again, or leaves the list" {
   tab.type("Simplicity", "7")
   expect tab.count(faded) == 0 and not tab.is_visible("Radius 12")
 }
+
+test "the tiny mark is simpler than the full one, and follows the pose" {
+  tiny = css("[aria-label='The tiny mark at 16 pixels'] path")
+  tab = open_tab("/")
+  before = tab.attribute(tiny, "d") else ""
+  expect read_outlines(before).size == 1 and corners_in(before).size == 3
+  tab.type("Neck", "15")
+  expect tab.attribute(tiny, "d") != before
+}

@@ -1,0 +1,44 @@
+// Every degree of simplicity side by side, with what each step changed.
+import ../drawings/frame { Frame }
+import ../drawings/paths { outlines_path }
+import ../rules/silhouette { area }
+import ../studio
+
+pub view Ladder() {
+  live whole = area(studio.drawn.full.mark.outlines)
+  live paths = List.filled_by(
+    studio.drawn.steps.size + 1,
+    removed => outlines_path(studio.drawn.simplified(removed).mark.outlines),
+  )
+  live frame = Frame.around(studio.drawn.full.mark, 0.03)
+
+  <section aria-labelledby="ladder-title">
+    <hgroup>
+      <h2 id="ladder-title">"One circle at a time"</h2>
+      <p>
+        "Each step removes the optional circle that changes the silhouette least. The change is in color."
+      </p>
+    </hgroup>
+    <div class="ladder">
+      for removed, path in @paths key removed {
+        <button
+          class="plain"
+          aria-pressed={studio.chosen.simplicity == removed}
+          on.click={studio.preview(it => it.simplicity = removed)}
+        >
+          <svg viewBox={@frame.view_box()} fill-rule="evenodd" aria-hidden="true">
+            <path class="kept" d={path}/>
+            // Two shapes in one even-odd path leave ink just where they differ.
+            if removed > 0 { <path class="changed" d={@paths[removed - 1] + path}/> }
+          </svg>
+          if studio.drawn.steps.get(removed - 1) is some(step) {
+            <span>"− {step.circle}"</span>
+            <small>"{(100.0 * F64(step.area) / F64(@whole)).to_fixed(1)}%"</small>
+          } else {
+            <span>"Every circle"</span>
+          }
+        </button>
+      }
+    </div>
+  </section>
+}

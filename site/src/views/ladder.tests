@@ -1,0 +1,33 @@
+import test_tabs { css, open_tab }
+import ../drawings/reading { read_outlines }
+import ../rules/emblem { Emblem, Shape }
+import ../rules/pixels { differing_pixels }
+import ../steps { shown_path }
+
+with test_tabs
+
+test "the ladder names each removal, and its share of the full silhouette" {
+  tab = open_tab("/")
+  tab.click("Whale")
+  expect tab.texts(css(".ladder span")) == [
+    "Every circle", "− Eye", "− Right lobe", "− Left lobe", "− Smile", "− Front drop",
+    "− Back drop", "− Flipper",
+  ]
+
+  whale = Emblem.of(Shape { animal: :whale })
+  whole = differing_pixels(whale.full.mark.outlines, [])
+  shares = tab.texts(css(".ladder small")).filter_map(text => text.cut('%').0.to_float())
+  for i in 0..7 {
+    changed =
+      differing_pixels(whale.simplified(i).mark.outlines, whale.simplified(i + 1).mark.outlines)
+    expect shares[i].is_near(100.0 * F64(changed) / F64(whole), 0.06)
+  }
+}
+
+test "pressing a step makes it the mark, and moves the slider" {
+  tab = open_tab("/")
+  tab.click(css(".ladder span", text: "− Eye"))
+  expect tab.value("Simplicity") == "1"
+  expect read_outlines(shown_path(tab)).size == 2
+  expect tab.attribute(css(".ladder [aria-pressed=true] .kept"), "d") == shown_path(tab)
+}
