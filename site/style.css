@@ -6,13 +6,12 @@
   --font-heading: "Iowan Old Style", "Palatino Linotype", Palatino, Georgia, "Liberation Serif", serif;
   --caption: 600 0.7rem/1 var(--font-sans);
   --paper: #faf6ee;
-  --ink: #e0485c;
 }
 
 html, body { background: var(--paper); }
 svg[role="img"] { display: block; width: 100%; height: auto; }
 
-.page { max-width: 92rem; margin-inline: auto; padding: 1.25rem 2rem 3rem; background: var(--paper); }
+.page { --primary: var(--ink); max-width: 92rem; margin-inline: auto; padding: 1.25rem 2rem 3rem; background: var(--paper); }
 .page > header { display: flex; flex-wrap: wrap; gap: 0.75rem 2rem; align-items: center; justify-content: space-between; margin-bottom: 1.25rem; }
 
 h1 { margin: 0; font-size: 2rem; font-weight: 500; line-height: 1.1; }

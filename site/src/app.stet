@@ -1,9 +1,10 @@
+import ./studio
 import ./views/controls { Controls }
 import ./views/ladder { Ladder }
 import ./views/stage { Stage }
 
 view Page() {
-  <div class="page light">
+  <div class="page light" style.--ink={studio.chosen.ink.color}>
     <header>
       <hgroup>
         <h1>"Flamingos " <em>"from"</em> " Circles"</h1>

@@ -53,3 +53,11 @@ test "a pose that four radii can't draw is eased, and the page says so" {
   expect tab.is_visible(note)
   expect shown_path(tab) == path_for(Shape { pose: [-15, -15, 0], plumpness: 20, most_radii: 4 })
 }
+
+test "the mark can be turned round, and given a color" {
+  tab = open_tab("/")
+  tab.click("Face right")
+  tab.click("Pine")
+  expect shown_path(tab) == path_for(Shape { faces_right: true })
+  expect tab.attribute(css("#mark path"), "fill") == "#22705a"
+}

@@ -7,4 +7,14 @@ pub const simplest = 7
 // How many optional circles are removed.
 pub type Simplicity = Int where 0 <= it <= simplest
 
-pub data Design { shape: Shape = Shape {}, simplicity: Simplicity = 0 }
+pub table Ink | label: Str | color: Literal {
+  coral       | "Coral"    | "#d63a56"
+  rust        | "Rust"     | "#c24e14"
+  ochre       | "Ochre"    | "#996a0c"
+  pine        | "Pine"     | "#22705a"
+  sea         | "Sea"      | "#1e5c99"
+  plum        | "Plum"     | "#75387f"
+  black       | "Black"    | "#1b1b1f"
+}
+
+pub data Design { shape: Shape = Shape {}, simplicity: Simplicity = 0, ink: Ink = :coral }

@@ -16,6 +16,7 @@ pub data Shape {
   pose: Pose = [0, 0, 0],
   plumpness: Setting = 0,
   most_radii: RadiusLimit = 6,
+  faces_right: Bool = false,
 }
 
 // A shape at every degree of simplicity. `pose` is the pose that was drawn.
@@ -50,23 +51,29 @@ fn attempt(shape: Shape, pose: Pose, radii: [Int]) -> Emblem? {
   claim if result is some(emblem) { emblem.keeps_rules(radii.size) }
 
   sketch = try Sketch.of(shape.animal.figure(pose, shape.plumpness))
-  full = try Version.of(snap(sketch, radii), radii)
+  full = try Version.of(shape.turn(snap(sketch, radii)), radii)
   steps = try simplify(full, radii)
-  Emblem { pose, radii, full, steps, tiny: try tiny_version(sketch, radii) }
+  Emblem { pose, radii, full, steps, tiny: try tiny_version(shape, sketch, radii) }
 }
 
 // This has no optional circles, and is as much bolder as it can be without touching itself, so
 // that a leg still shows when it's less than a pixel wide.
-fn tiny_version(sketch: Sketch, radii: [Int]) -> Version? {
+fn tiny_version(shape: Shape, sketch: Sketch, radii: [Int]) -> Version? {
   claim if result is some(version) { version.keeps_to(radii) }
 
   for thickening in [11.0, 8.0, 5.0, 2.0, 0.0] {
     var bare = snap(sketch, radii, thickening: thickening)
     for circle in sketch.optional_circles() { bare = bare.without(circle) }
-    if Version.of(bare, radii) is some(version) { return version }
+    if Version.of(shape.turn(bare), radii) is some(version) { return version }
   }
 
   none
+}
+
+// Crowded circles are pushed apart in the order of their ring, so only a sketch that's been snapped
+// has an exact mirror image.
+fn Shape.turn(self, snapped: Sketch) -> Sketch {
+  if @faces_right { snapped.mirrored() } else { snapped }
 }
 
 fn eased(take pose: Pose, notches: Int) -> Pose {

@@ -5,10 +5,11 @@ import ./silhouette { area }
 // Easing ends at rest, so this is what shows that there's an emblem for every setting.
 test "every animal can be drawn at rest, at every plumpness and limit" {
   set_time_limit(5m)
+  faces_right = each(false, true)
   for animal in Animal.all {
     for plumpness in -farthest..=farthest {
       for most_radii in tightest_limit..=loosest_limit {
-        expect Emblem.of(Shape { animal, plumpness, most_radii }).steps.size == 7
+        expect Emblem.of(Shape { animal, plumpness, most_radii, faces_right }).steps.size == 7
       }
     }
   }
@@ -55,3 +56,18 @@ test "a plumper animal covers more" {
 
 expect eased([20, -2, -9], 3) == [17, 0, -6]
 expect eased([20, -20, 5], farthest) == [0, 0, 0]
+
+test "facing right gives the mirror image, arc for arc" {
+  shape = Shape { animal: each(Animal.all), pose: [5, 10, -15] }
+  left = Emblem.of(shape).full.mark.arcs()
+  right = Emblem.of(Shape { ..shape, faces_right: true }).full.mark.arcs()
+  expect left.size == right.size
+  for arc in left {
+    var middle = arc.point(0.5)
+    middle.x = 1000.0 - middle.x
+    expect arc.sweep > 6.28
+      or right.any(
+        other => other.radius == arc.radius and other.point(0.5).distance_to(middle) < 0.5
+      )
+  }
+}

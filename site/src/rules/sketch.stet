@@ -5,6 +5,9 @@ import ../geometry/circle { bridge_with_bend }
 import ../geometry/vector { Vector, shortest_turn }
 import ./figure { Figure, Peg }
 
+// The animals are drawn on a square about this wide.
+const width = 1000.0
+
 // Neighbors are kept this far from the distance at which no arc could join them.
 const clearance = 1.5
 
@@ -85,4 +88,17 @@ pub fn Sketch.optional_circles(self) -> List<Text> {
 pub fn Sketch.without(self, circle: Str) -> Sketch {
   rings = @rings.map(ring => ring.filter(stop => stop.peg.part != circle))
   Sketch { rings: rings.filter(ring => not ring.is_empty()) }
+}
+
+// The same sketch, facing the other way. Each ring still runs clockwise from the same first peg.
+pub fn Sketch.mirrored(self) -> Sketch { Sketch { rings: @rings.map(mirrored_ring) } }
+
+fn mirrored_ring(ring: [Stop]) -> List<Stop> {
+  List.filled_by(ring.size, i => {
+    var stop = ring[(ring.size - i) % ring.size]
+    stop.peg.circle.center.x = width - stop.peg.circle.center.x
+    stop.peg.bend = ring[ring.size - i - 1].peg.bend
+    (stop.arriving, stop.leaving) = (-stop.leaving, -stop.arriving)
+    stop
+  })
 }

@@ -11,3 +11,9 @@ legend { margin-bottom: 0.45rem; padding: 0; font: var(--caption); letter-spacin
 .animals button:hover { background: rgb(0 0 0 / 0.06); }
 .animals button[aria-pressed="true"] { background: var(--ink); color: white; }
 .animals span { width: 2.5rem; }
+
+.facing { display: flex; align-items: center; justify-content: space-between; width: 100%; }
+
+.inks { display: flex; gap: 0.7rem; padding: 0.25rem; }
+.inks button { width: 1.7rem; height: 1.7rem; min-height: 0; padding: 0; border-radius: 50%; background: currentColor; }
+.inks button[aria-pressed="true"] { box-shadow: 0 0 0 2px var(--paper), 0 0 0 4px currentColor; }

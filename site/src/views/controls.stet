@@ -1,5 +1,5 @@
 import ../animals/animal { Animal, Setting, farthest }
-import ../design { simplest }
+import ../design { Ink, simplest }
 import ../drawings/frame { Frame }
 import ../drawings/solid { Solid }
 import ../rules/emblem { Emblem, Shape, loosest_limit, tightest_limit }
@@ -22,6 +22,15 @@ pub view Controls() {
           on.slide={studio.preview(it => it.shape.pose[i] = value)}
         />
       }
+      <label class="facing">
+        "Face right"
+        <input
+          type="checkbox"
+          role="switch"
+          checked={studio.shape.faces_right}
+          on.change={studio.preview(it => it.shape.faces_right = checked)}
+        />
+      </label>
     </fieldset>
     <fieldset>
       <legend>"Build"</legend>
@@ -49,6 +58,21 @@ pub view Controls() {
         position={studio.shape.most_radii}
         on.slide={studio.preview(it => it.shape.most_radii = value)}
       />
+    </fieldset>
+    <fieldset>
+      <legend>"Your club"</legend>
+      <div class="inks" role="group" aria-label="Color">
+        for ink in Ink.all {
+          <button
+            class="plain"
+            aria-label={ink.label}
+            title={ink.label}
+            aria-pressed={studio.chosen.ink == ink}
+            style.color={ink.color}
+            on.click={studio.preview(it => it.ink = ink)}
+          ></button>
+        }
+      </div>
     </fieldset>
   </aside>
 }

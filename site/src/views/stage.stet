@@ -18,7 +18,7 @@ view MarkPanel() {
       <Solid
         mark={studio.version.mark}
         frame={studio.stage}
-        color="#e0485c"
+        color={studio.chosen.ink.color}
         label="The {studio.shape.animal.name} mark"
       />
       if studio.drawn.pose != studio.shape.pose {
@@ -39,7 +39,7 @@ view TinySizes() {
         <Solid
           mark={@tiny}
           frame={Frame.around(@tiny, 0.01)}
-          color="#e0485c"
+          color={studio.chosen.ink.color}
           label="The tiny mark at {pixels} pixels"
         />
         <small>"{pixels}"</small>
