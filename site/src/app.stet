@@ -2,6 +2,7 @@ import ./studio
 import ./views/controls { Controls }
 import ./views/ladder { Ladder }
 import ./views/stage { Stage }
+import ./views/toolbar { Toolbar }
 
 view Page() {
   <div class="page light" style.--ink={studio.chosen.ink.color}>
@@ -10,6 +11,7 @@ view Page() {
         <h1>"Flamingos " <em>"from"</em> " Circles"</h1>
         <p>"Pose an animal, and get an emblem that a compass could draw."</p>
       </hgroup>
+      <Toolbar/>
     </header>
     <main>
       <Stage/>

@@ -1,9 +1,18 @@
 // The page's state: the design, and the marks that follow from it.
+import extra/undo { History }
+import ./animals/animal { Pose, Setting, farthest }
 import ./design { Design }
 import ./drawings/frame { Frame }
-import ./rules/emblem { Emblem }
+import ./rules/emblem { Emblem, Shape }
 
 pub var chosen = Design {}
+
+// The design before the drag or the typing that's under way, which will be one step to undo.
+var settled = @chosen
+var history = History<Design>.new()
+
+pub live can_undo = @history.can_undo() or @chosen != @settled
+pub live can_redo = @history.can_redo() and @chosen == @settled
 
 // This is separate so that the emblem is only worked out again when its shape changes.
 pub live shape = @chosen.shape
@@ -13,8 +22,51 @@ pub live version = @drawn.simplified(@chosen.simplicity)
 // Framing the full mark keeps the picture still while it's simplified.
 pub live stage = Frame.around(@drawn.full.mark, 0.12)
 
+// Shows part of a change. Call `settle` when it's over.
 pub fn preview(adjust: fn(edit Design)) {
   var next = @chosen
   adjust(edit next)
   @chosen = next
 }
+
+pub fn settle() {
+  if @chosen == @settled { return }
+  @history.record(@settled)
+  @settled = @chosen
+}
+
+// Makes a change that's a step by itself, even if it interrupts a drag.
+pub fn change(adjust: fn(edit Design)) {
+  settle()
+  preview(adjust)
+  settle()
+}
+
+pub fn step_back() {
+  settle()
+  @history.undo(edit @chosen)
+  @settled = @chosen
+}
+
+pub fn step_forward() {
+  settle()
+  @history.redo(edit @chosen)
+  @settled = @chosen
+}
+
+// Tries another pose and build for the same animal.
+pub fn shuffle() {
+  pose: Pose = [any_setting(), any_setting(), any_setting()]
+  plumpness = any_setting()
+  change(it => it.shape = Shape { ..it.shape, pose, plumpness })
+}
+
+// Puts the sliders back, and keeps the other choices.
+pub fn reset_sliders() {
+  change(it => {
+    it.shape = Shape { animal: it.shape.animal, faces_right: it.shape.faces_right }
+    it.simplicity = 0
+  })
+}
+
+fn any_setting() -> Setting { Random.below(2 * farthest + 1) - farthest }

@@ -28,7 +28,7 @@ pub view Controls() {
           type="checkbox"
           role="switch"
           checked={studio.shape.faces_right}
-          on.change={studio.preview(it => it.shape.faces_right = checked)}
+          on.change={studio.change(it => it.shape.faces_right = checked)}
         />
       </label>
     </fieldset>
@@ -69,7 +69,7 @@ pub view Controls() {
             title={ink.label}
             aria-pressed={studio.chosen.ink == ink}
             style.color={ink.color}
-            on.click={studio.preview(it => it.ink = ink)}
+            on.click={studio.change(it => it.ink = ink)}
           ></button>
         }
       </div>
@@ -83,7 +83,7 @@ view AnimalButton(animal: Animal) {
   <button
     class="plain"
     aria-pressed={studio.shape.animal == animal}
-    on.click={studio.preview(it => it.shape.animal = animal)}
+    on.click={studio.change(it => it.shape.animal = animal)}
   >
     <span aria-hidden="true">
       <Solid
@@ -109,6 +109,7 @@ view Slider(label: Str, reading: Str, low: Int, high: Int, position: Int, on.sli
       max={high}
       value={position}
       on.input={on.slide(value)}
+      on.change={studio.settle()}
     />
   </label>
 }

@@ -24,7 +24,7 @@ pub view Ladder() {
         <button
           class="plain"
           aria-pressed={studio.chosen.simplicity == removed}
-          on.click={studio.preview(it => it.simplicity = removed)}
+          on.click={studio.change(it => it.simplicity = removed)}
         >
           <svg viewBox={@frame.view_box()} fill-rule="evenodd" aria-hidden="true">
             <path class="kept" d={path}/>

@@ -1,0 +1,31 @@
+import icons { Icon }
+import ../studio
+
+pub view Toolbar() {
+  <div class="row toolbar">
+    <button
+      class="ghost icon"
+      aria-label="Undo"
+      title="Undo"
+      disabled={not studio.can_undo}
+      on.click={studio.step_back()}
+    >
+      <Icon name={icons.undo_2}/>
+    </button>
+    <button
+      class="ghost icon"
+      aria-label="Redo"
+      title="Redo"
+      disabled={not studio.can_redo}
+      on.click={studio.step_forward()}
+    >
+      <Icon name={icons.redo_2}/>
+    </button>
+    <button class="ghost" on.click={studio.reset_sliders()}>
+      <Icon name={icons.rotate_ccw}/>"Reset"
+    </button>
+    <button class="ghost" on.click={studio.shuffle()}>
+      <Icon name={icons.dices}/>"Surprise me"
+    </button>
+  </div>
+}
