@@ -1,3 +1,4 @@
+import widgets/toasts
 import ./studio
 import ./views/controls { Controls }
 import ./views/ladder { Ladder }
@@ -18,5 +19,6 @@ view Page() {
       <Controls/>
       <Ladder/>
     </main>
+    <toasts.ToastList/>
   </div>
 }

@@ -1,11 +1,13 @@
 // The page's state: the design, and the marks that follow from it.
+import router
 import extra/undo { History }
 import ./animals/animal { Pose, Setting, farthest }
 import ./design { Design }
 import ./drawings/frame { Frame }
+import ./link { link_to, read_link }
 import ./rules/emblem { Emblem, Shape }
 
-pub var chosen = Design {}
+pub var chosen = read_link(name => router.query(name))
 
 // The design before the drag or the typing that's under way, which will be one step to undo.
 var settled = @chosen
@@ -21,6 +23,16 @@ pub live version = @drawn.simplified(@chosen.simplicity)
 
 // Framing the full mark keeps the picture still while it's simplified.
 pub live stage = Frame.around(@drawn.full.mark, 0.12)
+
+// Browsers limit how often a page may change its address, so this waits for a pause.
+task follow_with_address {
+  restart on @chosen
+
+  await sleep(300ms)
+  if @can_undo or @can_redo { update_address() }
+}
+
+pub fn update_address() { router.replace(link_to(@chosen)) }
 
 // Shows part of a change. Call `settle` when it's over.
 pub fn preview(adjust: fn(edit Design)) {

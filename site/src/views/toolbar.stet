@@ -1,4 +1,6 @@
+import browser
 import icons { Icon }
+import widgets/toasts
 import ../studio
 
 pub view Toolbar() {
@@ -27,5 +29,17 @@ pub view Toolbar() {
     <button class="ghost" on.click={studio.shuffle()}>
       <Icon name={icons.dices}/>"Surprise me"
     </button>
+    <button on.click={copy_link()}><Icon name={icons.link}/>"Copy link"</button>
   </div>
+}
+
+action copy_link() {
+  skip if running
+
+  studio.update_address()
+  if await Clipboard.write(window.location.href) {
+    toasts.show("The link is copied.", kind: :success)
+  } else {
+    toasts.show("This browser wouldn't copy it. The link is in the address bar.", kind: :warning)
+  }
 }

@@ -1,0 +1,44 @@
+import test_tabs { css, open_tab, wait }
+import ./steps { path_for, shown_path }
+
+with test_tabs
+
+const whale_link = "/?animal=whale&a=3&b=-4&c=5&plump=-6&simple=2&radii=8&facing=right&ink=sea"
+
+test "a link opens its design, and Copy link gives the same link back" {
+  tab = open_tab(whale_link)
+  shape = Shape {
+    animal: :whale,
+    pose: [3, -4, 5],
+    plumpness: -6,
+    most_radii: 8,
+    faces_right: true,
+  }
+
+  expect shown_path(tab) == path_for(shape, removed: 2)
+  expect tab.attribute(css("#mark path"), "fill") == "#1e5c99"
+  tab.click("Copy link")
+  expect (tab.copied() else "").ends_with(whale_link) and tab.is_visible("The link is copied.")
+}
+
+test "a link that's copied straight after a change has that change" {
+  tab = open_tab("/")
+  tab.click("Hare")
+  tab.click("Copy link")
+  expect (tab.copied() else "").starts_with("http")
+    and (tab.copied() else "").contains("animal=hare")
+}
+
+test "the design outlasts a reload" {
+  tab = open_tab("/")
+  tab.click("Fox")
+  tab.type("Ears", "-11")
+  wait(1s)
+  tab.reload()
+  expect shown_path(tab) == path_for(Shape { animal: :fox, pose: [0, -11, 0] })
+}
+
+test "a damaged link keeps what can be read" {
+  tab = open_tab("/?animal=dodo&a=21&b=7&c=x&plump=99999999999999999999&simple=8&radii=3&ink=")
+  expect shown_path(tab) == path_for(Shape { pose: [0, 7, 0] })
+}
