@@ -3,6 +3,7 @@ import ./studio
 import ./views/controls { Controls }
 import ./views/ladder { Ladder }
 import ./views/stage { Stage }
+import ./views/takeaway { Takeaway }
 import ./views/toolbar { Toolbar }
 
 view Page() {
@@ -18,6 +19,7 @@ view Page() {
       <Stage/>
       <Controls/>
       <Ladder/>
+      <Takeaway/>
     </main>
     <toasts.ToastList/>
   </div>

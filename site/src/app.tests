@@ -38,7 +38,8 @@ test "choosing another animal renames the sliders, and keeps their settings" {
   tab.type("Leg", "10")
   tab.click("Fox")
   expect tab.texts(css(".animals [aria-pressed=true]")) == ["Fox"]
-  expect tab.value("Tail") == "10" and not tab.is_visible("Leg")
+  expect tab.value("Tail") == "10"
+  expect tab.texts(css(".slider span:first-child"))[..3] == ["Head", "Ears", "Tail"]
   expect shown_path(tab) == path_for(Shape { animal: :fox, pose: [0, 0, 10] })
 }
 

@@ -1,5 +1,9 @@
 // Everything that a person chooses.
+import unicode
 import ./rules/emblem { Shape }
+
+// A longer name would be too small to read on a badge.
+pub const longest_name = 40
 
 // Every animal has this many optional circles.
 pub const simplest = 7
@@ -17,4 +21,15 @@ pub table Ink | label: Str | color: Literal {
   black       | "Black"    | "#1b1b1f"
 }
 
-pub data Design { shape: Shape = Shape {}, simplicity: Simplicity = 0, ink: Ink = :coral }
+pub data Design {
+  shape: Shape = Shape {},
+  simplicity: Simplicity = 0,
+  ink: Ink = :coral,
+  club: Text = "",
+}
+
+// The club's name, or one to be going on with.
+pub fn Design.title(self) -> Text {
+  name = unicode.trim(@club)
+  if name.is_empty() { "The {@shape.animal.label} Club" } else { name }
+}

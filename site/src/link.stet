@@ -1,12 +1,12 @@
 // The address holds the whole design, so that it can be reloaded, bookmarked or sent to the club.
 import ./animals/animal { Animal, Setting }
-import ./design { Design, Ink, Simplicity }
+import ./design { Design, Ink, Simplicity, longest_name }
 import ./rules/emblem { RadiusLimit, Shape }
 
 pub fn link_to(design: Design) -> Href {
   (shape, pose) = (design.shape, design.shape.pose)
   facing = if shape.faces_right { "right" } else { "left" }
-  "?animal={shape.animal.name}&a={pose[0]}&b={pose[1]}&c={pose[2]}&plump={shape.plumpness}&simple={design.simplicity}&radii={shape.most_radii}&facing={facing}&ink={design.ink.name}"
+  "?animal={shape.animal.name}&a={pose[0]}&b={pose[1]}&c={pose[2]}&plump={shape.plumpness}&simple={design.simplicity}&radii={shape.most_radii}&facing={facing}&ink={design.ink.name}&club={design.club}"
 }
 
 // A link may have been cut short or edited by hand. Whatever can't be read gets its usual value.
@@ -24,7 +24,18 @@ pub fn read_link(query: fn(Str) -> Text?) -> Design {
     shape,
     simplicity: Simplicity.of(number(query("simple"))) else usual.simplicity,
     ink: Ink.from_name(query("ink") else "") else usual.ink,
+    club: shortened(query("club") else ""),
   }
+}
+
+fn shortened(name: Str) -> Text {
+  var kept = ""
+  for letter in name.chars {
+    if kept.char_count() == longest_name { break }
+    kept.push_char(letter)
+  }
+
+  kept
 }
 
 fn number(text: Text?) -> Int { text?.to_int() else 0 }

@@ -3,7 +3,8 @@ import ./steps { path_for, shown_path }
 
 with test_tabs
 
-const whale_link = "/?animal=whale&a=3&b=-4&c=5&plump=-6&simple=2&radii=8&facing=right&ink=sea"
+const whale_link =
+  "/?animal=whale&a=3&b=-4&c=5&plump=-6&simple=2&radii=8&facing=right&ink=sea&club=R%26D%20%231"
 
 test "a link opens its design, and Copy link gives the same link back" {
   tab = open_tab(whale_link)
@@ -17,6 +18,7 @@ test "a link opens its design, and Copy link gives the same link back" {
 
   expect shown_path(tab) == path_for(shape, removed: 2)
   expect tab.attribute(css("#mark path"), "fill") == "#1e5c99"
+  expect tab.value("Name") == "R&D #1"
   tab.click("Copy link")
   expect (tab.copied() else "").ends_with(whale_link) and tab.is_visible("The link is copied.")
 }
@@ -36,6 +38,10 @@ test "the design outlasts a reload" {
   wait(1s)
   tab.reload()
   expect shown_path(tab) == path_for(Shape { animal: :fox, pose: [0, -11, 0] })
+}
+
+test "a link can't bring in a name that's longer than the field allows" {
+  expect open_tab("/?club={"%C3%A9".repeat(50)}").value("Name") == "é".repeat(40)
 }
 
 test "a damaged link keeps what can be read" {

@@ -9,22 +9,39 @@ import ../rules/simplifying { Version }
 const overshoot = 70.0
 const label_distance = 26.0
 
+// The pencil for one radius, on dark paper and on light.
+pub table Pencil | bright: Literal | deep: Literal {
+  red            | "#ff8fa3"       | "#c93a56"
+  orange         | "#ffa970"       | "#c85f17"
+  amber          | "#f2c14e"       | "#b07a00"
+  lime           | "#b4d465"       | "#6c8f12"
+  green          | "#6fdca0"       | "#1f8f56"
+  teal           | "#45d5d0"       | "#008b8b"
+  blue           | "#6cbcff"       | "#1f74c4"
+  indigo         | "#a3a8ff"       | "#565bcf"
+  violet         | "#dc9ff5"       | "#9447b5"
+}
+
 // All that's drawn with the compass at one setting.
-pub data Family { key radius: Int, hue: Int, circles: List<Peg>, arcs: List<Arc> }
+pub data Family { key radius: Int, pencil: Pencil, circles: List<Peg>, arcs: List<Arc> }
 
 pub type Alignment = start | middle | end
 pub data Label { key text: Text, place: Vector, alignment: Alignment }
 
-// One family for each radius that the mark uses. The hue goes by the place in the shared list, so
-// that it doesn't change when simplifying frees another radius.
+// One family for each radius that the mark uses.
 pub fn families(version: Version, listed: [Int]) -> List<Family> {
   all_circles = circles(version)
   version.mark.radii.map(radius => Family {
     radius,
-    hue: 10 + 300 * listed.count(other => other < radius) / (listed.size - 1),
+    pencil: pencil_for(radius, listed),
     circles: all_circles.filter(peg => peg.circle.radius.abs() == F64(radius)),
     arcs: version.mark.arcs().filter(arc => arc.radius == radius),
   })
+}
+
+// This goes by the shared list, so that it doesn't change when simplifying frees another radius.
+fn pencil_for(radius: Int, listed: [Int]) -> Pencil {
+  Pencil.all[listed.count(other => other < radius) * (Pencil.all.size - 1) / (listed.size - 1)]
 }
 
 // Each circle once, though the outline may touch it twice.
@@ -33,8 +50,10 @@ pub fn circles(version: Version) -> List<Peg> {
   Map.of(pegs, peg => (peg.name, peg)).values()
 }
 
-// A compass is swung a little past both ends of the arc that's wanted.
-pub fn overshot(arc: Arc) -> Arc {
+// A compass is swung a little past both ends of the arc that's wanted, or right round if the arc
+// is a good part of its circle.
+pub fn guide_for(arc: Arc) -> Arc {
+  if arc.sweep.abs() > 0.4 { return Arc { ..arc, sweep: tau } }
   extra = min(overshoot / F64(arc.radius), (tau - arc.sweep.abs()) / 2.0) * arc.sweep.sign()
   Arc { ..arc, start: arc.start - extra, sweep: arc.sweep + 2.0 * extra }
 }

@@ -1,5 +1,5 @@
 import ../animals/animal { Animal, Setting, farthest }
-import ../design { Ink, simplest }
+import ../design { Ink, longest_name, simplest }
 import ../drawings/frame { Frame }
 import ../drawings/solid { Solid }
 import ../rules/emblem { Emblem, Shape, loosest_limit, tightest_limit }
@@ -61,6 +61,14 @@ pub view Controls() {
     </fieldset>
     <fieldset>
       <legend>"Your club"</legend>
+      <input
+        aria-label="Name"
+        placeholder="Your club's name"
+        maxlength={longest_name}
+        value={studio.chosen.club}
+        on.input={studio.preview(it => it.club = copy value)}
+        on.change={studio.settle()}
+      />
       <div class="inks" role="group" aria-label="Color">
         for ink in Ink.all {
           <button

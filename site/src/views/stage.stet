@@ -83,7 +83,7 @@ view ConstructionPanel() {
           class="plain"
           aria-label="Radius {family.radius}"
           aria-pressed={is_pressed}
-          style.color="oklch(78% 0.14 {family.hue})"
+          style.color={family.pencil.bright}
           on.click={@pressed = if is_pressed { none } else { family.radius }}
         >
           <b>"{family.radius}"</b>

@@ -1,0 +1,33 @@
+import test_tabs { css, open_tab }
+import ../steps { shown_path }
+
+with test_tabs
+
+test "the sheet has the club's name, or one to be going on with" {
+  tab = open_tab("/?animal=hare")
+  tab.type("Name", "  Fell Runners ")
+  expect tab.texts(css(".sheet .title")) == ["Fell Runners"]
+  tab.type("Name", "  ")
+  expect tab.texts(css(".sheet .title")) == ["The Hare Club"]
+}
+
+test "the sheet describes the mark as it's been simplified" {
+  tab = open_tab("/?animal=whale&simple=7")
+
+  // Three points and five circles are left, with a bridge after each.
+  expect tab.texts(css(".sheet .summary")) == ["A whale in 13 arcs of 5 radii"]
+  expect tab.texts(css(".center text:nth-of-type(2)"))
+    == ["Flank", "Head", "Saddle", "Stock", "Wrist"]
+  expect tab.attribute(css(".sheet svg[width='190'] .specimen"), "d") == shown_path(tab)
+  expect tab.texts(css(".setting text:first-of-type")) == tab.texts(css(".radii b"))
+  expect tab.texts(css(".setting text:last-of-type")) == tab.texts(css(".radii small"))
+}
+
+test "the list of centers says where the circles are drawn" {
+  // The whale's eye is written at (300, 510), which is (700, 510) once it's turned round.
+  tab = open_tab("/?animal=whale&facing=right")
+  expect tab.texts(css(".center:last-of-type text")) == ["12", "Eye", "700, 510"]
+  expect tab.count(css(".sheet circle[cx='700'][cy='510'][r='12']")) == 1
+}
+
+expect grid_lines(-150.0, 470.0) == [-100, 0, 100, 200]
