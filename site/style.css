@@ -23,3 +23,12 @@ hgroup p { margin: 0.15rem 0 0; color: var(--muted-foreground); }
 main { display: grid; grid-template-columns: 17rem minmax(0, 1fr); gap: 1.25rem 2.25rem; align-items: start; }
 main > * { grid-column: 2; }
 main > aside { grid-column: 1; grid-row: 1 / span 3; }
+
+/* A printout is the construction sheet alone. */
+@page { size: landscape; margin: 8mm; }
+
+@media print {
+  html, body, .page { padding: 0; background: none; }
+  main { display: block; }
+  .page > header, main > :not(#takeaway) { display: none; }
+}

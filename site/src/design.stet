@@ -30,6 +30,14 @@ pub data Design {
 
 // The club's name, or one to be going on with.
 pub fn Design.title(self) -> Text {
-  name = unicode.trim(@club)
+  // These can be pasted in, and would make an SVG file unreadable.
+  var printable = ""
+  for letter in @club.chars {
+    printable.push_char(
+      if letter < ' ' or letter is '\u{fffe}' | '\u{ffff}' { ' ' } else { letter }
+    )
+  }
+
+  name = unicode.trim(printable)
   if name.is_empty() { "The {@shape.animal.label} Club" } else { name }
 }

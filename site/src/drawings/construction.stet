@@ -68,10 +68,11 @@ pub view Dot(place: Vector, paper: Paper) {
 
 // A marked point.
 pub view Diamond(place: Vector, paper: Paper, weight: F64) {
+  (x, y, reach) = (place.x.round_to(2), place.y.round_to(2), (9.0 * weight).round())
+
   <path
     class="marked"
-    d="M0 -9L9 0L0 9L-9 0Z"
-    transform="translate({place.x.round_to(2)} {place.y.round_to(2)}) scale({weight})"
+    d="M{x} {y}m0 -{reach}l{reach} {reach}l-{reach} {reach}l-{reach} -{reach}z"
     fill={paper.color}
     stroke={paper.pen}
     stroke-width="2.5"

@@ -15,4 +15,7 @@ pub fn Frame.around(mark: Mark, margin: F64) -> Frame {
   }
 }
 
+// A square that leaves just enough room for smooth edges.
+pub fn Frame.snug(mark: Mark) -> Frame { Frame.around(mark, 0.02) }
+
 pub fn Frame.view_box(self) -> Text { "{@left} {@top} {@side} {@side}" }

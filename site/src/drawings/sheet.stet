@@ -19,7 +19,6 @@ pub view Sheet(design: Design, emblem: Emblem) {
   by_radius = families(version, emblem.radii)
 
   <svg
-    xmlns="http://www.w3.org/2000/svg"
     viewBox="0 0 1680 1188"
     role="img"
     aria-label="The construction sheet"
@@ -84,13 +83,7 @@ view Block(top: Int, heading: Str, children: view()) {
 }
 
 view Specimen(mark: Mark, left: Int, side: Int, color: Literal) {
-  <svg
-    x={left}
-    y={178 - side}
-    width={side}
-    height={side}
-    viewBox={Frame.around(mark, 0.01).view_box()}
-  >
+  <svg x={left} y={178 - side} width={side} height={side} viewBox={Frame.snug(mark).view_box()}>
     <path class="specimen" d={outlines_path(mark.outlines)} fill={color} fill-rule="evenodd"/>
   </svg>
 }

@@ -3,7 +3,7 @@ import ./frame { Frame }
 import ./paths { outlines_path }
 
 pub view Solid(mark: Mark, frame: Frame, color: Literal, label: Str) {
-  <svg xmlns="http://www.w3.org/2000/svg" viewBox={frame.view_box()} role="img" aria-label={label}>
+  <svg viewBox={frame.view_box()} role="img" aria-label={label}>
     <path d={outlines_path(mark.outlines)} fill={color} fill-rule="evenodd"/>
   </svg>
 }

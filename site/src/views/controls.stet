@@ -94,12 +94,7 @@ view AnimalButton(animal: Animal) {
     on.click={studio.change(it => it.shape.animal = animal)}
   >
     <span aria-hidden="true">
-      <Solid
-        mark={@mark}
-        frame={Frame.around(@mark, 0.0)}
-        color="currentColor"
-        label={animal.label}
-      />
+      <Solid mark={@mark} frame={Frame.snug(@mark)} color="currentColor" label={animal.label}/>
     </span>
     {animal.label}
   </button>

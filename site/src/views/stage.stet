@@ -38,7 +38,7 @@ view TinySizes() {
       <div style.width="{pixels}px">
         <Solid
           mark={@tiny}
-          frame={Frame.around(@tiny, 0.01)}
+          frame={Frame.snug(@tiny)}
           color={studio.chosen.ink.color}
           label="The tiny mark at {pixels} pixels"
         />

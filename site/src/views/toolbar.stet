@@ -29,7 +29,10 @@ pub view Toolbar() {
     <button class="ghost" on.click={studio.shuffle()}>
       <Icon name={icons.dices}/>"Surprise me"
     </button>
-    <button on.click={copy_link()}><Icon name={icons.link}/>"Copy link"</button>
+    <button class="ghost" on.click={copy_link()}><Icon name={icons.link}/>"Copy link"</button>
+    <button class="primary" on.click={Window.scroll_to("takeaway")}>
+      <Icon name={icons.arrow_down}/>"Get the files"
+    </button>
   </div>
 }
 
