@@ -1,6 +1,7 @@
 import icons { Icon }
 import extra/zoomable { Zoomable }
 import ../downloads
+import ../drawings/badge { Badge }
 import ../drawings/frame { Frame }
 import ../drawings/sheet { Sheet }
 import ../drawings/solid { Solid }
@@ -10,6 +11,7 @@ import ../studio
 table Piece | id: Literal  | label: Str  | purpose: Str {
   mark      | "solid-mark" | "mark"      | "For shirts, flags and letters."
   tiny      | "tiny-mark"  | "tiny mark" | "Bolder and barer, for tabs and pins."
+  badge     | "badge"      | "badge"     | "For patches, stickers and mugs."
   sheet     | "sheet"      | "sheet"     | "Every circle and compass setting, for the clubhouse wall."
 }
 
@@ -22,6 +24,7 @@ pub view Takeaway() {
     <div class="offers">
       <MarkOffer piece={:mark} mark={studio.version.mark} pixels={2048}/>
       <MarkOffer piece={:tiny} mark={studio.drawn.tiny.mark} pixels={64}/>
+      <BadgeOffer/>
     </div>
     <SheetOffer/>
   </section>
@@ -43,6 +46,21 @@ view MarkOffer(piece: Piece, mark: Mark, pixels: Int) {
         on.press={downloads.save_png(file_name(piece), mark, @color, pixels)}
       />
     </Caption>
+  </article>
+}
+
+view BadgeOffer() {
+  <article>
+    <div class="sample" id={Piece.badge.id}>
+      <div>
+        <Badge
+          mark={studio.version.mark}
+          color={studio.chosen.ink.color}
+          title={studio.chosen.title()}
+        />
+      </div>
+    </div>
+    <Caption piece={:badge}/>
   </article>
 }
 
