@@ -17,6 +17,11 @@ figcaption { position: absolute; inset: 1.1rem auto auto 1.1rem; margin: 0; font
 .radii small { font-size: 0.68rem; color: #b4bfcf; white-space: nowrap; }
 
 .sizes { gap: 1.3rem; align-items: end; padding-bottom: 0.35rem; }
-.sizes span { align-self: center; font-size: 0.8rem; }
+.strip > span { align-self: center; font-size: 0.8rem; }
 .sizes div { flex: none; }
 .sizes small { display: block; font-size: 0.68rem; line-height: 1.4; text-align: center; color: inherit; }
+
+.watch { position: absolute; inset: 0.55rem 0.6rem auto auto; display: flex; gap: 0.35rem; align-items: center; width: auto; padding: 0.25rem 0.6rem; border-radius: 8px; background: #263447; color: #f3efe6; font-size: 0.8rem; }
+.watch:hover { background: #34465e; }
+.backdrop { transition: opacity 0.5s; }
+.dimmed { opacity: 0.22; }

@@ -1,8 +1,12 @@
+import icons { Icon }
 import ../drawings/construction { Construction }
 import ../drawings/frame { Frame }
 import ../drawings/plan { circles, families }
 import ../drawings/solid { Solid }
+import ../drawings/tracing { Tracing }
 import ../studio
+
+const milliseconds_per_arc = 380.0
 
 pub view Stage() {
   <section class="stage" aria-label="Emblem">
@@ -50,6 +54,7 @@ view TinySizes() {
 
 view ConstructionPanel() {
   var pressed: Int? = none
+  var progress = 0.0
 
   live mark = studio.version.mark
 
@@ -60,36 +65,63 @@ view ConstructionPanel() {
     none
   }
 
+  action demonstrate() {
+    restart if running
+
+    @progress = 0.0
+    var last_frame = await Window.next_frame()
+    while @progress < 1.0 {
+      now = await Window.next_frame()
+      @progress += (now - last_frame) / (milliseconds_per_arc * F64(@mark.arcs().size))
+      last_frame = now
+    }
+  }
+
   <figure class="drawing">
     <figcaption>"Its construction"</figcaption>
     <div id="construction">
       <svg viewBox={studio.stage.view_box()} role="img" aria-label="The circles behind the mark">
-        <Construction
-          version={studio.version}
-          listed={studio.drawn.radii}
-          paper={:night}
-          singled_out={@singled_out}
-        />
+        <g class="backdrop" class.dimmed={demonstrate.running}>
+          <Construction
+            version={studio.version}
+            listed={studio.drawn.radii}
+            paper={:night}
+            singled_out={@singled_out}
+          />
+        </g>
+        if demonstrate.running { <Tracing arcs={@mark.arcs()} progress={@progress}/> }
       </svg>
+      <button
+        class="plain watch"
+        on.click={if demonstrate.running { demonstrate.stop() } else { demonstrate() }}
+      >
+        <Icon name={icons.drafting_compass}/>
+        if demonstrate.running { "Stop" } else { "Watch it drawn" }
+      </button>
       <p class="note">
         "{circles(studio.version).size} circles · {@mark.arcs().size} arcs · "
         "{@mark.radii.size} radii · {@mark.corners.size} marked points ◇"
       </p>
     </div>
-    <div class="strip radii" role="group" aria-label="Single out a radius">
-      for family in families(studio.version, studio.drawn.radii) {
-        is_pressed = @singled_out == family.radius
-        <button
-          class="plain"
-          aria-label="Radius {family.radius}"
-          aria-pressed={is_pressed}
-          style.color={family.pencil.bright}
-          on.click={@pressed = if is_pressed { none } else { family.radius }}
-        >
-          <b>"{family.radius}"</b>
-          <small>{family.arcs.size.with_noun("arc", "arcs")}</small>
-        </button>
-      }
-    </div>
+    <RadiusButtons singled_out={@singled_out} on.choose={@pressed = value}/>
   </figure>
+}
+
+view RadiusButtons(singled_out: Int?, on.choose: Int?) {
+  <div class="strip radii" role="group" aria-label="Single out a radius">
+    <span>"Radii"</span>
+    for family in families(studio.version, studio.drawn.radii) {
+      is_pressed = singled_out == family.radius
+      <button
+        class="plain"
+        aria-label="Radius {family.radius}"
+        aria-pressed={is_pressed}
+        style.color={family.pencil.bright}
+        on.click={on.choose(if is_pressed { none } else { family.radius })}
+      >
+        <b>"{family.radius}"</b>
+        <small>{family.arcs.size.with_noun("arc", "arcs")}</small>
+      </button>
+    }
+  </div>
 }

@@ -1,4 +1,4 @@
-import test_tabs { BrowserTab, css, open_tab }
+import test_tabs { BrowserTab, css, open_tab, wait }
 import ../drawings/reading { corners_in, numbers_in, radii_in, read_outlines }
 import ../geometry/vector { Vector }
 import ../steps { shown_path }
@@ -80,4 +80,27 @@ test "the tiny mark is simpler than the full one, and follows the pose" {
   expect read_outlines(before).size == 1 and corners_in(before).size == 3
   tab.type("Neck", "15")
   expect tab.attribute(tiny, "d") != before
+}
+
+test "the compass draws the mark and then goes, even if the animal changes meanwhile" {
+  tab = open_tab("/")
+  tab.set_frame_rate(4)
+  tab.click("Watch it drawn")
+  wait(18s)
+  tab.click("Whale")
+  expect tab.count(css(".tracing")) == 1
+  wait(3s)
+  expect tab.count(css(".tracing")) == 0 and tab.is_visible("Watch it drawn")
+}
+
+test "the compass can be stopped, and starts again from the beginning" {
+  tab = open_tab("/")
+  tab.set_frame_rate(10)
+  tab.click("Watch it drawn")
+  wait(10s)
+  tab.click("Stop")
+  expect tab.count(css(".tracing")) == 0
+  tab.click("Watch it drawn")
+  wait(350ms)
+  expect (tab.attribute(css(".tracing path"), "d") else "").bytes.count(byte => byte == 'M') == 1
 }
