@@ -16,8 +16,7 @@ view Page() {
       <Toolbar/>
     </header>
     <main>
-      <Stage/>
-      <Controls/>
+      <div class="workbench"><Stage/><Controls/></div>
       <Ladder/>
       <Takeaway/>
     </main>

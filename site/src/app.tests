@@ -62,3 +62,13 @@ test "the mark can be turned round, and given a color" {
   expect shown_path(tab) == path_for(Shape { faces_right: true })
   expect tab.attribute(css("#mark path"), "fill") == "#22705a"
 }
+
+test "the page fits a phone, a tablet and a small laptop" {
+  tab = open_tab("/?radii=9")
+  for width in [340, 390, 768, 900] {
+    tab.resize(width, 800)
+    expect not tab.overflows_horizontally(css("html"))
+    expect not tab.overflows_horizontally(css(".radii"))
+    expect tab.bounding_box(css("#mark")).width > 150.0
+  }
+}

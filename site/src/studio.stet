@@ -22,7 +22,7 @@ pub live drawn = Emblem.of(@shape)
 pub live version = @drawn.simplified(@chosen.simplicity)
 
 // Framing the full mark keeps the picture still while it's simplified.
-pub live stage = Frame.around(@drawn.full.mark, 0.12)
+pub live stage = Frame.around(@drawn.full.mark.arcs(), 0.135)
 
 // Browsers limit how often a page may change its address, so this waits for a pause.
 task follow_with_address {

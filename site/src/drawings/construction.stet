@@ -39,7 +39,7 @@ pub view Construction(
     <g fill={paper.pen} font-family={serif} font-size={30.0 * weight} font-style="italic">
       for label in labels(version) {
         (x, y) = (label.place.x.round(), (label.place.y + 9.0 * weight).round())
-        <text x={x} y={y} text-anchor={label.alignment.name}>{label.text}</text>
+        <text x={x} y={y} text-anchor="middle">{label.text}</text>
       }
     </g>
   </g>

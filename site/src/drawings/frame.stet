@@ -1,12 +1,13 @@
+import ../geometry/arc { Arc }
 import ../geometry/bounds { Bounds }
 import ../rules/mark { Mark }
 
 // The square of the plane that a picture shows.
 pub data Frame { left: F64, top: F64, side: F64 }
 
-// A square with the mark in its middle. `margin` is a share of the mark's longer side.
-pub fn Frame.around(mark: Mark, margin: F64) -> Frame {
-  box = Bounds.of(mark.arcs())
+// A square with the arcs in its middle. `margin` is a share of their longer side.
+pub fn Frame.around(arcs: [Arc], margin: F64) -> Frame {
+  box = Bounds.of(arcs)
   side = (box.longer_side() * (1.0 + 2.0 * margin)).round()
   Frame {
     left: (box.middle().x - side / 2.0).round(),
@@ -16,6 +17,6 @@ pub fn Frame.around(mark: Mark, margin: F64) -> Frame {
 }
 
 // A square that leaves just enough room for smooth edges.
-pub fn Frame.snug(mark: Mark) -> Frame { Frame.around(mark, 0.02) }
+pub fn Frame.snug(mark: Mark) -> Frame { Frame.around(mark.arcs(), 0.02) }
 
 pub fn Frame.view_box(self) -> Text { "{@left} {@top} {@side} {@side}" }

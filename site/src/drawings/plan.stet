@@ -7,7 +7,7 @@ import ../rules/figure { Peg }
 import ../rules/simplifying { Version }
 
 const overshoot = 70.0
-const label_distance = 26.0
+const label_distance = 30.0
 
 // The pencil for one radius, on dark paper and on light.
 pub table Pencil | bright: Literal | deep: Literal {
@@ -25,8 +25,7 @@ pub table Pencil | bright: Literal | deep: Literal {
 // All that's drawn with the compass at one setting.
 pub data Family { key radius: Int, pencil: Pencil, circles: List<Peg>, arcs: List<Arc> }
 
-pub type Alignment = start | middle | end
-pub data Label { key text: Text, place: Vector, alignment: Alignment }
+pub data Label { key text: Text, place: Vector }
 
 // One family for each radius that the mark uses.
 pub fn families(version: Version, listed: [Int]) -> List<Family> {
@@ -50,6 +49,10 @@ pub fn circles(version: Version) -> List<Peg> {
   Map.of(pegs, peg => (peg.name, peg)).values()
 }
 
+pub fn whole_circle(peg: Peg) -> Arc {
+  Arc.from_heading(peg.circle.center, peg.circle.radius.to_int_clamped(), 0.0, tau)
+}
+
 // A compass is swung a little past both ends of the arc that's wanted, or right round if the arc
 // is a good part of its circle.
 pub fn guide_for(arc: Arc) -> Arc {
@@ -58,19 +61,12 @@ pub fn guide_for(arc: Arc) -> Arc {
   Arc { ..arc, start: arc.start - extra, sweep: arc.sweep + 2.0 * extra }
 }
 
-// The names of the main outline's marked points, each set off in the way that it points.
+// The names of the main outline's tips, each above or below its tip as that points up or down.
 pub fn labels(version: Version) -> List<Label> {
-  points = version.sketch.rings[0].filter(stop => stop.peg.is_point() and stop.turn() > 0.0)
-  points.map(stop => {
+  tips = version.sketch.rings[0].filter(stop => stop.peg.is_point() and stop.turn() > 0.0)
+  tips.map(stop => {
     away = outward(stop.arriving + stop.turn() / 2.0)
-    alignment: Alignment = if away.x > 0.5 {
-      :start
-    } else if away.x < -0.5 {
-      :end
-    } else {
-      :middle
-    }
-
-    Label { text: stop.peg.name, place: stop.peg.circle.center + away * label_distance, alignment }
+    step = Vector { x: away.x / 2.0, y: 1.0.copysign(away.y) } * label_distance
+    Label { text: stop.peg.name, place: stop.peg.circle.center + step }
   })
 }

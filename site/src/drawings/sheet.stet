@@ -7,7 +7,7 @@ import ./construction { Construction, Diamond, Dot, Paper }
 import ./frame { Frame }
 import ./lettering { fitting_size, serif }
 import ./paths { outlines_path }
-import ./plan { Family, families }
+import ./plan { Family, circles, families, whole_circle }
 
 const paper = Paper.cream
 const column_width = 440.0
@@ -15,7 +15,7 @@ const grid_gap = 100
 
 pub view Sheet(design: Design, emblem: Emblem) {
   version = emblem.simplified(design.simplicity)
-  frame = Frame.around(emblem.full.mark, 0.14)
+  frame = Frame.around(emblem.full.mark.arcs() + circles(emblem.full).map(whole_circle), 0.1)
   by_radius = families(version, emblem.radii)
 
   <svg

@@ -8,3 +8,7 @@ svg { width: 84%; height: auto; margin-bottom: 0.3rem; }
 small { color: var(--muted-foreground); }
 .kept { fill: #c6bfb3; }
 .changed { fill: var(--ink); }
+
+@media (width <= 40rem) {
+  .ladder { grid-template-columns: repeat(4, minmax(0, 1fr)); }
+}

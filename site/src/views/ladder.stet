@@ -10,7 +10,7 @@ pub view Ladder() {
     studio.drawn.steps.size + 1,
     removed => outlines_path(studio.drawn.simplified(removed).mark.outlines),
   )
-  live frame = Frame.around(studio.drawn.full.mark, 0.03)
+  live frame = Frame.around(studio.drawn.full.mark.arcs(), 0.03)
 
   <section aria-labelledby="ladder-title">
     <hgroup>

@@ -1,6 +1,6 @@
 .stage { display: grid; grid-template-columns: 1fr 1fr; overflow: hidden; border-radius: 14px; }
 
-figure { position: relative; display: grid; grid-template: 1fr auto / minmax(0, 1fr); gap: 0; min-width: 0; margin: 0; }
+figure { container-type: inline-size; position: relative; display: grid; grid-template: 1fr auto / minmax(0, 1fr); gap: 0; min-width: 0; margin: 0; }
 figure > div { position: relative; }
 figcaption { position: absolute; inset: 1.1rem auto auto 1.1rem; margin: 0; font: var(--caption); letter-spacing: 0.12em; text-transform: uppercase; color: inherit; }
 
@@ -25,3 +25,23 @@ figcaption { position: absolute; inset: 1.1rem auto auto 1.1rem; margin: 0; font
 .watch:hover { background: #34465e; }
 .backdrop { transition: opacity 0.5s; }
 .dimmed { opacity: 0.22; }
+
+@container (width < 28rem) {
+  .radii > span, .radii small { display: none; }
+  .radii b { font-size: 1rem; }
+  .sizes { gap: 0.7rem; }
+}
+
+@container (width < 18rem) {
+  figcaption, .sizes > span, .drawing .note { display: none; }
+  .strip { flex-wrap: wrap; align-content: center; padding-inline: 0.3rem; }
+  .radii { gap: 0; }
+  .radii button { flex-basis: 20%; min-height: 0; }
+  .watch { inset: 0.2rem 0.2rem auto auto; gap: 0; min-height: 0; padding: 0.35rem; font-size: 0; }
+  .watch :global(svg) { width: 1rem; height: 1rem; }
+}
+
+/* On an upright phone, the mark stays in view while the sliders scroll under it. */
+@media screen and (width <= 54rem) and (orientation: portrait) {
+  .stage { position: sticky; top: 0.4rem; z-index: 1; box-shadow: 0 0 0 0.4rem var(--paper); }
+}

@@ -3,6 +3,7 @@ import extra/zoomable { Zoomable }
 import ../downloads
 import ../drawings/badge { Badge }
 import ../drawings/frame { Frame }
+import ../drawings/paths { outlines_path }
 import ../drawings/sheet { Sheet }
 import ../drawings/solid { Solid }
 import ../rules/mark { Mark }
@@ -38,6 +39,15 @@ view MarkOffer(piece: Piece, mark: Mark, pixels: Int) {
       <div style.max-width="{pixels}px">
         <Solid mark={mark} frame={Frame.snug(mark)} color={@color} label={studio.chosen.title()}/>
       </div>
+      if piece == :tiny {
+        <p class="browser-tab" aria-hidden="true">
+          <svg viewBox={Frame.snug(mark).view_box()}>
+            <path d={outlines_path(mark.outlines)} fill={@color}/>
+          </svg>
+          <span>{studio.chosen.title()}</span>
+          "×"
+        </p>
+      }
     </div>
     <Caption piece={piece}>
       <Download

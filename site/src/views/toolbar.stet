@@ -30,7 +30,7 @@ pub view Toolbar() {
       <Icon name={icons.dices}/>"Surprise me"
     </button>
     <button class="ghost" on.click={copy_link()}><Icon name={icons.link}/>"Copy link"</button>
-    <button class="primary" on.click={Window.scroll_to("takeaway")}>
+    <button class="primary wide-only" on.click={Window.scroll_to("takeaway")}>
       <Icon name={icons.arrow_down}/>"Get the files"
     </button>
   </div>
