@@ -43,18 +43,6 @@ test "choosing another animal renames the sliders, and keeps their settings" {
   expect shown_path(tab) == path_for(Shape { animal: :fox, pose: [0, 0, 10] })
 }
 
-test "a pose that four radii can't draw is eased, and the page says so" {
-  note = "These radii can't quite draw that pose, so it's been eased."
-  tab = open_tab("/")
-  tab.type("Neck", "-20")
-  tab.type("Head", "-20")
-  tab.type("Plumpness", "20")
-  expect not tab.is_visible(note)
-  tab.type("Radii", "4")
-  expect tab.is_visible(note)
-  expect shown_path(tab) == path_for(Shape { pose: [-15, -15, 0], plumpness: 20, most_radii: 4 })
-}
-
 test "the mark can be turned round, and given a color" {
   tab = open_tab("/")
   tab.click("Face right")

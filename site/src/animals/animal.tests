@@ -38,12 +38,12 @@ fn pinch(outline: [Arc]) -> Vector? {
   none
 }
 
-test "an extreme pose has no pinch, keeps its eye, and is only eased at the tightest limit" {
+test "an extreme pose is drawn as asked, with no pinch, and with its eye in its head" {
   set_time_limit(5m)
   for shape in Animal.all.flat_map(extreme_shapes) {
     emblem = Emblem.of(shape)
     outlines = emblem.full.mark.outlines
-    expect emblem.pose == shape.pose or shape.most_radii == 4
+    expect emblem.pose == shape.pose
     expect is_inside(outlines[0], outlines[outlines.size - 1][0].center)
     for removed in [0, 7] {
       expect (shape, pinch(emblem.simplified(removed).mark.outlines[0])) == (shape, none)

@@ -10,12 +10,11 @@ pub fn figure(reach: F64, gaze: F64, lift: F64, plump: F64) -> Figure {
   belly = 16 * plump
 
   outline: List<Peg> = [
-    head.point("Beak", 198, 322, 25),
-    head.circle("Bill", 208, 228, 52, -8).optional(),
-    head.circle("Head", 256, 146, 52, 25),
+    head.point("Beak", 204, 312, 28),
+    head.circle("Bill", 212, 206, 52, 42),
     neck.circle("Crown", 366, 162, 106 + 4 * plump, 10),
     body.hollow("Nape", 372, 406, 52, -8),
-    body.circle("Body", 560 + 24 * plump, 495, 140 + 28 * plump, 18),
+    body.circle("Body", 560 + 24 * plump, 495, 140 + 28 * plump, 30),
     body.point("Tail", 812 + belly, 590, -25),
     body.hollow("Tail feather", 744 + belly, 584, 12, 8).optional(),
     body.point("Plume", 768 + belly, 640 + belly, -25).part_of("Tail feather"),
@@ -32,16 +31,16 @@ pub fn figure(reach: F64, gaze: F64, lift: F64, plump: F64) -> Figure {
     body.point("Toe", 440, 970, 10),
     body.hollow("Instep", 505, 934, 12, -8).optional(),
     body.circle("Shank", 529, 800, 12, -8),
-    body.hollow("Thigh", 464, 678 + belly, 52, 18),
+    body.hollow("Thigh", 464, 682 + belly, 52, 26),
     body.circle("Breast", 396 + 6 * plump, 448 + 6 * plump, 134 + 18 * plump, 12),
     neck.hollow("Throat", 370, 166, 52, -8),
-    head.circle("Head", 256, 146, 52, -8),
-    head.hollow("Chin", 262, 256, 52, -8).optional(),
+    head.circle("Cheek", 262, 142, 52, -8).optional(),
+    head.hollow("Chin", 264, 250, 52, -8).optional(),
   ]
   wing: List<Peg> = [
-    body.point("Wing tip", 700 + belly, 520, 8).part_of("Wing"),
-    body.circle("Wing", 574 + belly, 420, 140, 6).optional(),
-    body.point("Shoulder", 444 + belly, 480, -42).part_of("Wing"),
+    body.point("Wing tip", 704 + belly, 528, 10).part_of("Wing"),
+    body.circle("Wing", 576 + belly, 424, 140, 6).optional(),
+    body.point("Shoulder", 442 + belly, 474, -38).part_of("Wing"),
   ]
-  Figure { rings: [outline, wing, [head.circle("Eye", 252, 142, 12, 0).optional()]] }
+  Figure { rings: [outline, wing, [head.circle("Eye", 266, 140, 12, 0).optional()]] }
 }

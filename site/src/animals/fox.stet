@@ -1,4 +1,3 @@
-import ../geometry/vector { Vector }
 import ../rules/figure { Bone, Figure, Peg }
 
 // A sitting fox, facing left. Each parameter runs from -1 to 1.
@@ -6,7 +5,7 @@ pub fn figure(gaze: F64, perk: F64, swish: F64, plump: F64) -> Figure {
   body = Bone {}
   head = body.hinge(345, 270, 16 * gaze - 4)
   ears = head.hinge(360, 200, 2 - 11 * perk)
-  tail = Bone { shift: Vector { x: 34 * plump } }.hinge(700, 720, 4 + 9 * swish)
+  tail = body.moved(34 * plump, 0).hinge(700, 720, 4 + 9 * swish)
   tip = tail.hinge(835, 510, 15 * swish)
   (haunch, brush, chest) = (170 + 26 * plump, 122 + 18 * plump, 124 + 24 * plump)
 
@@ -18,15 +17,15 @@ pub fn figure(gaze: F64, perk: F64, swish: F64, plump: F64) -> Figure {
     ears.point("Far ear", 325, 20, 30),
     ears.hollow("Parting", 392, 140, 12, 20),
     ears.point("Ear", 492, 58, 35),
-    body.hollow("Nape", 572 + 10 * plump, 320 - 10 * plump, 112, 14 + 20 * plump),
+    body.hollow("Nape", 572 + 10 * plump, 330 - 10 * plump, 112, 22 + 14 * plump),
     body.circle("Haunch", 545, 870 - haunch, haunch, 4),
     body.hollow("Dock", 560 + haunch, 700, 12, -20),
     tail.circle("Brush", 835, 510, brush, 4),
     tip.hollow("Flick", 690, 305, 112, -8).optional(),
     tip.point("Tail", 800, 225, 20),
     body.circle("Sweep", 660 + 34 * swish + 42 * plump, 552, 315, 10),
-    body.point("Hind paw", 395, 870, 60),
-    body.hollow("Hock", 420, 812, 12, 55).optional(),
+    body.point("Hind paw", 414, 870, 60),
+    body.hollow("Hock", 438, 812, 12, 55).optional(),
     body.hollow("Leg gap", 392, 665, 12, -8),
     body.circle("Heel", 354, 858, 12, 5),
     body.point("Paw", 262, 870, 60),

@@ -4,7 +4,7 @@ import ../rules/figure { Bone, Figure, Peg }
 pub fn figure(leap: F64, perk: F64, stride: F64, plump: F64) -> Figure {
   body = Bone {}.hinge(500, 500, 6 + 18 * leap)
   ears = body.hinge(255, 320, -14 * perk)
-  fore = body.hinge(320, 580, 2 + 14 * stride)
+  fore = body.moved(0, 24 * plump).hinge(320, 580, 2 + 14 * stride)
   hind = body.hinge(690, 540, -14 * stride)
   (haunch, chest) = (152 + 28 * plump, 114 + 26 * plump)
 

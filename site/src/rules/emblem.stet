@@ -22,14 +22,19 @@ pub data Shape {
 // A shape at every degree of simplicity. `pose` is the pose that was drawn.
 pub data Emblem { pose: Pose, radii: List<Int>, full: Version, steps: List<Step>, tiny: Version }
 
-// Now and then, the listed radii can't draw a pose without breaking a rule. The pose is then eased
-// toward rest, where the tests have drawn every animal, plumpness and limit.
 pub fn Emblem.of(shape: Shape) -> Emblem {
   claim result.keeps_rules(shape.most_radii)
 
   // The list comes from the animal at rest, so that it holds still while the pose changes.
   at_rest = Sketch.of(shape.animal.figure([0, 0, 0], shape.plumpness)) else panic("no sketch")
-  radii = choose_radii(at_rest, shape.most_radii)
+  nearest_drawable(shape, choose_radii(at_rest, shape.most_radii))
+}
+
+// No pose is known that its radii can't draw, but there are too many to try. If there is one, it's
+// eased toward rest, where the tests have drawn every animal, plumpness and limit.
+fn nearest_drawable(shape: Shape, radii: [Int]) -> Emblem {
+  claim result.keeps_rules(radii.size)
+
   for notches in 0..=farthest {
     if attempt(shape, eased(shape.pose, notches), radii) is some(emblem) { return emblem }
   }

@@ -29,6 +29,9 @@ pub fn Bone.hinge(self, x: F64, y: F64, degrees: F64) -> Bone {
   Bone { angle, shift: @place(x, y) - Vector { x, y }.rotated(angle) }
 }
 
+// A bone that's carried by this one, a step away.
+pub fn Bone.moved(self, x: F64, y: F64) -> Bone { Bone { ..self, shift: @place(x, y) } }
+
 // A circle inside the body.
 pub fn Bone.circle(self, name: Str, x: F64, y: F64, radius: F64, bend: F64) -> Peg {
   Peg { name, circle: Circle { center: @place(x, y), radius }, bend: bend.to_radians() }

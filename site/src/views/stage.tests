@@ -12,16 +12,16 @@ fn number_at(tab: BrowserTab, selector: Str, name: Str) -> F64 {
 test "the counts under the construction are those of the drawing" {
   tab = open_tab("/")
 
-  // The flamingo's outline has 27 pegs, of which 6 are points and 2 are second visits. So it has 27
-  // bridges and 21 arcs on circles. The wing adds 4 arcs and 2 points, and the eye is one arc.
-  expect tab.is_visible("21 circles · 53 arcs · 6 radii · 8 marked points ◇")
+  // The flamingo's outline has 26 pegs, of which 6 are points and 1 is a second visit. So it has 26
+  // bridges and 20 arcs on circles. The wing adds 4 arcs and 2 points, and the eye is one arc.
+  expect tab.is_visible("21 circles · 51 arcs · 6 radii · 8 marked points ◇")
   expect tab.count(css("#construction .family circle")) == 21
   expect tab.count(css("#construction .family circle[stroke-dasharray]")) == 10
-  expect tab.texts(css(".radii small")).sum(text => numbers_in(text.cut(' ').0)[0]) == 53.0
+  expect tab.texts(css(".radii small")).sum(text => numbers_in(text.cut(' ').0)[0]) == 51.0
   expect tab.texts(css("#construction text")) == ["Beak", "Tail", "Plume", "Raised toe", "Toe"]
 
   tab.type("Simplicity", "7")
-  expect tab.is_visible("10 circles · 27 arcs · 6 radii · 3 marked points ◇")
+  expect tab.is_visible("10 circles · 25 arcs · 6 radii · 3 marked points ◇")
 }
 
 test "the construction lists the mark's radii, and has a diamond for each of its corners" {
