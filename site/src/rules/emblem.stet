@@ -52,6 +52,15 @@ pub spec fn Emblem.keeps_rules(self, most_radii: Int) -> Bool {
 // The mark with this many of its optional circles removed.
 pub fn Emblem.simplified(self, removed: Int) -> read Version { after(@full, @steps, removed) }
 
+// Whatever the sliders say, every arc on the page has one of a list of radii that the dial allows.
+pub proof fn dial_is_obeyed(shape: Shape, removed: Int) {
+  require 0 <= removed <= Emblem.of(shape).steps.size
+  claim Emblem.of(shape).radii.size <= shape.most_radii
+  claim every outline in Emblem.of(shape).simplified(removed).mark.outlines {
+    every arc in outline { Emblem.of(shape).radii.has(arc.radius) }
+  }
+}
+
 fn attempt(shape: Shape, pose: Pose, radii: [Int]) -> Emblem? {
   claim if result is some(emblem) { emblem.keeps_rules(radii.size) }
 

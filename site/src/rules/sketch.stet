@@ -86,6 +86,19 @@ pub fn Sketch.optional_circles(self) -> List<Text> {
 
 // Leaves out an optional circle, and the points and hollows that are part of it.
 pub fn Sketch.without(self, circle: Str) -> Sketch {
+  claim every ring in result.rings {
+    every stop in ring { stop.peg.part != circle }
+  }
+
+  // Nothing else is lost or moved, so a flamingo keeps its beak however simple it gets.
+  claim every ring in @rings {
+    every stop in ring {
+      stop.peg.part == circle or any left in result.rings {
+        any kept in left { identical(kept, stop) }
+      }
+    }
+  }
+
   rings = @rings.map(ring => ring.filter(stop => stop.peg.part != circle))
   Sketch { rings: rings.filter(ring => not ring.is_empty()) }
 }
