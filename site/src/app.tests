@@ -60,3 +60,8 @@ test "the page fits a phone, a tablet and a small laptop" {
     expect tab.bounding_box(css("#mark")).width > 150.0
   }
 }
+
+test "clicking and typing at random never stops the page" {
+  set_time_limit(3m)
+  open_tab("/").run_random_steps(60)
+}

@@ -5,7 +5,7 @@ import ../rules/emblem { Emblem }
 import ../rules/mark { Mark }
 import ./construction { Construction, Diamond, Dot, Paper }
 import ./frame { Frame }
-import ./lettering { fitting_size, serif }
+import ./lettering { fitting_size, serif, title_lines }
 import ./paths { outlines_path }
 import ./plan { Family, circles, families, whole_circle }
 
@@ -34,9 +34,7 @@ pub view Sheet(design: Design, emblem: Emblem) {
     <path d="M44 44H1636V1144H44ZM1144 44V1144" fill="none" stroke={paper.pen}/>
     <path d="M36 36H1644V1152H36Z" fill="none" stroke={paper.pen} stroke-width="2.5"/>
     <g transform="translate(1170 112)">
-      <text class="title" font-size={fitting_size(design.title(), column_width, 46.0)}>
-        {design.title()}
-      </text>
+      <Title text={design.title()}/>
       <text class="summary" y="34" font-size="20" font-style="italic">
         "A {design.shape.animal.name} in {version.mark.arcs().size} arcs of {by_radius.size} radii"
       </text>
@@ -51,6 +49,16 @@ pub view Sheet(design: Design, emblem: Emblem) {
       <Block top={924} heading="KEY"><Key/></Block>
     </g>
   </svg>
+}
+
+view Title(text: Str) {
+  lines = title_lines(text)
+  first_size = fitting_size(lines[0], column_width, if lines.size == 1 { 46.0 } else { 27.0 })
+  size = fitting_size(lines[lines.size - 1], column_width, first_size)
+
+  for i, line in lines key i {
+    <text class="title" y={(i + 1 - lines.size) * 30} font-size={size}>{line}</text>
+  }
 }
 
 // Numbered squares, by which each center can be found.

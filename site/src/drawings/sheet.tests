@@ -7,6 +7,8 @@ test "the sheet has the club's name, or one to be going on with" {
   tab = open_tab("/?animal=hare")
   tab.type("Name", "  Fell Runners ")
   expect tab.texts(css(".sheet .title")) == ["Fell Runners"]
+  tab.type("Name", "West Marlow Harriers and Walkers")
+  expect tab.texts(css(".sheet .title")) == ["West Marlow Harriers", "and Walkers"]
   tab.type("Name", "  ")
   expect tab.texts(css(".sheet .title")) == ["The Hare Club"]
 }

@@ -16,7 +16,10 @@ h3 { flex: 1; margin: 0; font: 500 1.15rem var(--font-heading); white-space: now
 footer p { width: 100%; margin: 0; font-size: 0.8rem; color: var(--muted-foreground); }
 
 @media print {
-  hgroup, .offers, footer { display: none; }
+  section > hgroup, .offers, footer { display: none; }
   .sheet { width: min(100%, 138vh); margin-inline: auto; box-shadow: none; }
   .sheet :global(button) { display: none; }
+
+  /* The whole sheet is printed, even if it's zoomed in on the screen. */
+  .sheet :global(div) { transform: none !important; scale: none !important; translate: none !important; }
 }
