@@ -1,8 +1,8 @@
 import ../rules/figure { Figure }
 import ./flamingo
 import ./fox
-import ./whale
 import ./hare
+import ./whale
 
 pub const farthest = 20
 

@@ -9,6 +9,7 @@ pub fn figure(reach: F64, gaze: F64, lift: F64, plump: F64) -> Figure {
   shin = thigh.hinge(715, 765, 24 * lift)
   belly = 16 * plump
 
+  // Each peg has x and y, a radius unless it's a point, and the bend on the way to the next peg.
   outline: List<Peg> = [
     head.point("Beak", 204, 312, 28),
     head.circle("Bill", 212, 206, 52, 42),

@@ -9,6 +9,7 @@ pub fn figure(gaze: F64, perk: F64, swish: F64, plump: F64) -> Figure {
   tip = tail.hinge(835, 510, 15 * swish)
   (haunch, brush, chest) = (170 + 26 * plump, 122 + 18 * plump, 124 + 24 * plump)
 
+  // Each peg has x and y, a radius unless it's a point, and the bend on the way to the next peg.
   outline: List<Peg> = [
     head.point("Nose", 95, 290, -8),
     head.hollow("Muzzle", 152, 156, 110, 4).optional(),

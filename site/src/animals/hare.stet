@@ -8,6 +8,7 @@ pub fn figure(leap: F64, perk: F64, stride: F64, plump: F64) -> Figure {
   hind = body.hinge(690, 540, -14 * stride)
   (haunch, chest) = (152 + 28 * plump, 114 + 26 * plump)
 
+  // Each peg has x and y, a radius unless it's a point, and the bend on the way to the next peg.
   outline: List<Peg> = [
     ears.point("Ear", 560, 135, 16),
     ears.circle("Ear blade", 383, 128, 152, 16),

@@ -8,6 +8,7 @@ pub fn figure(breach: F64, lift: F64, paddle: F64, plump: F64) -> Figure {
   (top, belly) = (520 - girth, 520 + girth)
   flipper = body.hinge(420, belly, -16 * paddle)
 
+  // Each peg has x and y, a radius unless it's a point, and the bend on the way to the next peg.
   outline: List<Peg> = [
     tail.point("Notch", 835, 270, 55),
     tail.point("Right fluke", 1005, 205, 8),

@@ -30,7 +30,7 @@ pub fn Emblem.of(shape: Shape) -> Emblem {
   nearest_drawable(shape, choose_radii(at_rest, shape.most_radii))
 }
 
-// No pose is known that its radii can't draw, but there are too many to try. If there is one, it's
+// Every pose that's been tried can be drawn, but there are too many to try all. One that can't is
 // eased toward rest, where the tests have drawn every animal, plumpness and limit.
 fn nearest_drawable(shape: Shape, radii: [Int]) -> Emblem {
   claim result.keeps_rules(radii.size)
@@ -52,7 +52,7 @@ pub spec fn Emblem.keeps_rules(self, most_radii: Int) -> Bool {
 // The mark with this many of its optional circles removed.
 pub fn Emblem.simplified(self, removed: Int) -> read Version { after(@full, @steps, removed) }
 
-// Whatever the sliders say, every arc on the page has one of a list of radii that the dial allows.
+// Whatever the sliders say, every arc takes its radius from a list no longer than the dial allows.
 pub proof fn dial_is_obeyed(shape: Shape, removed: Int) {
   require 0 <= removed <= Emblem.of(shape).steps.size
   claim Emblem.of(shape).radii.size <= shape.most_radii
@@ -65,7 +65,7 @@ fn attempt(shape: Shape, pose: Pose, radii: [Int]) -> Emblem? {
   claim if result is some(emblem) { emblem.keeps_rules(radii.size) }
 
   sketch = try Sketch.of(shape.animal.figure(pose, shape.plumpness))
-  full = try Version.of(shape.turn(snap(sketch, radii)), radii)
+  full = try Version.of(shape.orient(snap(sketch, radii)), radii)
   steps = try simplify(full, radii)
   Emblem { pose, radii, full, steps, tiny: try tiny_version(shape, sketch, radii) }
 }
@@ -78,7 +78,7 @@ fn tiny_version(shape: Shape, sketch: Sketch, radii: [Int]) -> Version? {
   for thickening in [11.0, 8.0, 5.0, 2.0, 0.0] {
     var bare = snap(sketch, radii, thickening: thickening)
     for circle in sketch.optional_circles() { bare = bare.without(circle) }
-    if Version.of(shape.turn(bare), radii) is some(version) { return version }
+    if Version.of(shape.orient(bare), radii) is some(version) { return version }
   }
 
   none
@@ -86,7 +86,7 @@ fn tiny_version(shape: Shape, sketch: Sketch, radii: [Int]) -> Version? {
 
 // Crowded circles are pushed apart in the order of their ring, so only a sketch that's been snapped
 // has an exact mirror image.
-fn Shape.turn(self, snapped: Sketch) -> Sketch {
+fn Shape.orient(self, snapped: Sketch) -> Sketch {
   if @faces_right { snapped.mirrored() } else { snapped }
 }
 

@@ -1,13 +1,38 @@
 aside { display: grid; gap: 1.1rem; align-content: start; }
 fieldset { display: grid; gap: 0.45rem; margin: 0; padding: 0; border: 0; min-width: 0; }
-legend { margin-bottom: 0.45rem; padding: 0; font: var(--caption); letter-spacing: 0.12em; text-transform: uppercase; color: var(--muted-foreground); }
+
+legend {
+  margin-bottom: 0.45rem;
+  padding: 0;
+  font: var(--caption);
+  letter-spacing: 0.12em;
+  text-transform: uppercase;
+  color: var(--muted-foreground);
+}
 
 .slider { display: grid; grid-template-columns: auto 1fr; gap: 0; align-items: baseline; }
 .slider input { grid-column: 1 / -1; width: 100%; margin: 0; accent-color: var(--ink); }
-.reading { justify-self: end; font-size: 0.8rem; font-weight: 400; font-variant-numeric: tabular-nums; color: var(--muted-foreground); }
+
+.reading {
+  justify-self: end;
+  font-size: 0.8rem;
+  font-weight: 400;
+  font-variant-numeric: tabular-nums;
+  color: var(--muted-foreground);
+}
 
 .animals { display: grid; grid-template-columns: repeat(4, minmax(0, 1fr)); gap: 0.3rem; }
-.animals button { display: grid; gap: 0.3rem; justify-content: center; justify-items: center; padding: 0.6rem 0 0.4rem; border-radius: 10px; font-size: 0.78rem; }
+
+.animals button {
+  display: grid;
+  gap: 0.3rem;
+  justify-content: center;
+  justify-items: center;
+  padding: 0.6rem 0 0.4rem;
+  border-radius: 10px;
+  font-size: 0.78rem;
+}
+
 .animals button:hover { background: rgb(0 0 0 / 0.06); }
 .animals button[aria-pressed="true"] { background: var(--ink); color: white; }
 .animals span { width: 2.5rem; }
@@ -15,5 +40,14 @@ legend { margin-bottom: 0.45rem; padding: 0; font: var(--caption); letter-spacin
 .facing { display: flex; align-items: center; justify-content: space-between; width: 100%; }
 
 .inks { display: flex; gap: 0.7rem; padding: 0.25rem; }
-.inks button { width: 1.7rem; height: 1.7rem; min-height: 0; padding: 0; border-radius: 50%; background: currentColor; }
+
+.inks button {
+  width: 1.7rem;
+  height: 1.7rem;
+  min-height: 0;
+  padding: 0;
+  border-radius: 50%;
+  background: currentColor;
+}
+
 .inks button[aria-pressed="true"] { box-shadow: 0 0 0 2px var(--paper), 0 0 0 4px currentColor; }

@@ -1,16 +1,65 @@
 .stage { display: grid; grid-template-columns: 1fr 1fr; overflow: hidden; border-radius: 14px; }
 
-figure { container-type: inline-size; position: relative; display: grid; grid-template: 1fr auto / minmax(0, 1fr); gap: 0; min-width: 0; margin: 0; }
-figure > div { position: relative; }
-figcaption { position: absolute; inset: 1.1rem auto auto 1.1rem; margin: 0; font: var(--caption); letter-spacing: 0.12em; text-transform: uppercase; color: inherit; }
+figure {
+  container-type: inline-size;
+  position: relative;
+  display: grid;
+  grid-template: 1fr auto / minmax(0, 1fr);
+  gap: 0;
+  min-width: 0;
+  margin: 0;
+}
 
-.solid { background: color-mix(in srgb, var(--ink) 13%, white); color: color-mix(in srgb, var(--ink) 60%, black); }
+figure > div { position: relative; }
+
+figcaption {
+  position: absolute;
+  inset: 1.1rem auto auto 1.1rem;
+  margin: 0;
+  font: var(--caption);
+  letter-spacing: 0.12em;
+  text-transform: uppercase;
+  color: inherit;
+}
+
+.solid {
+  background: color-mix(in srgb, var(--ink) 13%, white);
+  color: color-mix(in srgb, var(--ink) 60%, black);
+}
+
 .drawing { background: #15202f; color: #b4bfcf; }
 
-.note { position: absolute; inset: auto 0.5rem 0.4rem; margin: 0; font-size: 0.75rem; text-align: center; }
-.strip { display: flex; gap: 0.2rem; align-items: center; justify-content: center; height: 4.75rem; padding: 0 0.75rem; border-top: 1px solid color-mix(in srgb, currentColor 18%, transparent); }
+.note {
+  position: absolute;
+  inset: auto 0.5rem 0.4rem;
+  margin: 0;
+  font-size: 0.75rem;
+  text-align: center;
+}
 
-.radii button { display: grid; flex: 0 1 4rem; gap: 0; justify-content: center; justify-items: center; min-width: 0; padding: 0.35rem 0; border: 1px solid transparent; border-radius: 8px; line-height: 1.25; }
+.strip {
+  display: flex;
+  gap: 0.2rem;
+  align-items: center;
+  justify-content: center;
+  height: 4.75rem;
+  padding: 0 0.75rem;
+  border-top: 1px solid color-mix(in srgb, currentColor 18%, transparent);
+}
+
+.radii button {
+  display: grid;
+  flex: 0 1 4rem;
+  gap: 0;
+  justify-content: center;
+  justify-items: center;
+  min-width: 0;
+  padding: 0.35rem 0;
+  border: 1px solid transparent;
+  border-radius: 8px;
+  line-height: 1.25;
+}
+
 .radii button:hover { background: rgb(255 255 255 / 0.08); }
 .radii button[aria-pressed="true"] { border-color: currentColor; background: none; }
 .radii b { font: 500 1.3rem/1.2 var(--font-heading); }
@@ -19,9 +68,29 @@ figcaption { position: absolute; inset: 1.1rem auto auto 1.1rem; margin: 0; font
 .sizes { gap: 1.3rem; align-items: end; padding-bottom: 0.35rem; }
 .strip > span { align-self: center; font-size: 0.8rem; }
 .sizes div { flex: none; }
-.sizes small { display: block; font-size: 0.68rem; line-height: 1.4; text-align: center; color: inherit; }
 
-.watch { position: absolute; inset: 0.55rem 0.6rem auto auto; display: flex; gap: 0.35rem; align-items: center; width: auto; padding: 0.25rem 0.6rem; border-radius: 8px; background: #263447; color: #f3efe6; font-size: 0.8rem; }
+.sizes small {
+  display: block;
+  font-size: 0.68rem;
+  line-height: 1.4;
+  text-align: center;
+  color: inherit;
+}
+
+.watch {
+  position: absolute;
+  inset: 0.55rem 0.6rem auto auto;
+  display: flex;
+  gap: 0.35rem;
+  align-items: center;
+  width: auto;
+  padding: 0.25rem 0.6rem;
+  border-radius: 8px;
+  background: #263447;
+  color: #f3efe6;
+  font-size: 0.8rem;
+}
+
 .watch:hover { background: #34465e; }
 .backdrop { transition: opacity 0.5s; }
 .dimmed { opacity: 0.22; }

@@ -1,13 +1,42 @@
-.sheet { overflow: hidden; border-radius: 4px; box-shadow: 0 1px 3px rgb(60 40 10 / 0.15), 0 12px 32px rgb(60 40 10 / 0.12); }
+.sheet {
+  overflow: hidden;
+  border-radius: 4px;
+  box-shadow: 0 1px 3px rgb(60 40 10 / 0.15), 0 12px 32px rgb(60 40 10 / 0.12);
+}
 
 /* In their usual corner, the zoom buttons would cover the sheet's key. */
 .sheet :global(:has(> button)) { inset-inline: 3.5% auto; bottom: 5%; }
 
-.offers { display: grid; grid-template-columns: repeat(auto-fit, minmax(14rem, 1fr)); gap: 1.25rem; margin-bottom: 1.75rem; }
-.sample { display: grid; place-items: center; height: 15rem; border-radius: 14px; background: white; }
+.offers {
+  display: grid;
+  grid-template-columns: repeat(auto-fit, minmax(14rem, 1fr));
+  gap: 1.25rem;
+  margin-bottom: 1.75rem;
+}
+
+.sample {
+  display: grid;
+  place-items: center;
+  height: 15rem;
+  border-radius: 14px;
+  background: white;
+}
+
 .sample > div { width: 13rem; }
 
-.browser-tab { display: flex; gap: 0.5rem; align-items: center; align-self: start; width: 12rem; margin: 0; padding: 0.5rem 0.75rem; border-radius: 10px 10px 0 0; background: #efebe4; font-size: 0.8rem; }
+.browser-tab {
+  display: flex;
+  gap: 0.5rem;
+  align-items: center;
+  align-self: start;
+  width: 12rem;
+  margin: 0;
+  padding: 0.5rem 0.75rem;
+  border-radius: 10px 10px 0 0;
+  background: #efebe4;
+  font-size: 0.8rem;
+}
+
 .browser-tab svg { flex: none; width: 16px; height: 16px; }
 .browser-tab span { flex: 1; overflow: hidden; text-overflow: ellipsis; white-space: nowrap; }
 
@@ -21,5 +50,9 @@ footer p { width: 100%; margin: 0; font-size: 0.8rem; color: var(--muted-foregro
   .sheet :global(button) { display: none; }
 
   /* The whole sheet is printed, even if it's zoomed in on the screen. */
-  .sheet :global(div) { transform: none !important; scale: none !important; translate: none !important; }
+  .sheet :global(div) {
+    transform: none !important;
+    scale: none !important;
+    translate: none !important;
+  }
 }
