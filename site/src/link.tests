@@ -48,3 +48,13 @@ test "a damaged link keeps what can be read" {
   tab = open_tab("/?animal=dodo&a=21&b=7&c=x&plump=99999999999999999999&simple=8&radii=3&ink=")
   expect shown_path(tab) == path_for(Shape { pose: [0, 7, 0] })
 }
+
+test "a name that's typed and then erased doesn't linger in the address" {
+  tab = open_tab("/")
+  tab.type("Name", "Waders")
+  wait(1s)
+  expect tab.address().ends_with("club=Waders")
+  tab.type("Name", "")
+  wait(1s)
+  expect tab.address().ends_with("club=")
+}

@@ -29,7 +29,7 @@ task follow_with_address {
   restart on @chosen
 
   await sleep(300ms)
-  if @can_undo or @can_redo { update_address() }
+  update_address()
 }
 
 pub fn update_address() { router.replace(link_to(@chosen)) }
