@@ -31,3 +31,10 @@ test "pressing a step makes it the mark, and moves the slider" {
   expect read_outlines(shown_path(tab)).size == 2
   expect tab.attribute(css(".ladder [aria-pressed=true] .kept"), "d") == shown_path(tab)
 }
+
+test "a step colors the difference between its mark and the one just before" {
+  tab = open_tab("/?simple=4")
+  before = shown_path(tab)
+  tab.type("Simplicity", "5")
+  expect tab.attribute(css(".ladder [aria-pressed=true] .changed"), "d") == before + shown_path(tab)
+}

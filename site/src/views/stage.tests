@@ -104,3 +104,19 @@ test "the compass can be stopped, and starts again from the beginning" {
   wait(350ms)
   expect (tab.attribute(css(".tracing path"), "d") else "").bytes.count(byte => byte == 'M') == 1
 }
+
+test "each corner of the mark has a diamond on it" {
+  tab = open_tab("/?animal=fox&a=12&facing=right")
+  diamonds = List.filled_by(tab.count(css("#construction .marked")), i => {
+    // The first path among the diamonds is the silhouette.
+    path =
+      tab.attribute(css("#construction .marked:nth-of-type({i + 2})"), "d") else panic("no path")
+    place = numbers_in(path[1..].cut('m').0)
+    Vector { x: place[0], y: place[1] }
+  })
+
+  expect diamonds.size == 9
+  for corner in corners_in(shown_path(tab)) {
+    expect diamonds.any(diamond => diamond.distance_to(corner) < 0.02)
+  }
+}
