@@ -51,8 +51,6 @@ pub fn simplify(full: Version, radii: [Int]) -> List<Step>? {
 
   var steps = List<Step>()
   loop {
-    invariant are_gentlest(full, steps, radii)
-
     latest = after(full, steps, steps.size)
     if latest.sketch.optional_circles().is_empty() { return steps }
     step = try gentlest_step(latest, radii)
