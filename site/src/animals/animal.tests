@@ -1,11 +1,8 @@
 // An outline can keep every rule and still be a poor animal. These tests look for that at the ends
 // of the sliders, where it's likeliest.
-import ../geometry/arc { Arc }
-import ../geometry/vector { Vector }
+import ../rules/dots { narrowest_gap }
 import ../rules/emblem { Emblem, Shape }
 import ../rules/pixels { is_inside }
-
-const spacing = 4.0
 
 fn extreme_shapes(animal: Animal) -> List<Shape> {
   var shapes = List<Shape>()
@@ -19,36 +16,26 @@ fn extreme_shapes(animal: Animal) -> List<Shape> {
   shapes
 }
 
-fn points_along(outline: [Arc]) -> List<Vector> {
-  outline.flat_map(arc => {
-    count = (arc.length() / spacing).round().to_int_clamped(low: 0)
-    List.filled_by(count, i => arc.point(F64(i) / F64(count)))
-  })
-}
-
-// A place where the outline comes back to within 6 units of itself, after going at least 160.
-fn pinch(outline: [Arc]) -> Vector? {
-  points = points_along(outline)
-  for i, point in points {
-    for j in i + 40..min(points.size, points.size + i - 40) {
-      if point.distance_to(points[j]) < 6.0 { return point }
-    }
-  }
-
-  none
-}
-
 test "an extreme pose is drawn as asked, with no pinch, and with its eye in its head" {
   set_time_limit(5m)
-  for shape in Animal.all.flat_map(extreme_shapes) {
-    emblem = Emblem.of(shape)
-    outlines = emblem.full.mark.outlines
-    expect emblem.pose == shape.pose
-    expect is_inside(outlines[0], outlines[outlines.size - 1][0].center)
-    for removed in [0, 7] {
-      expect (shape, pinch(emblem.simplified(removed).mark.outlines[0])) == (shape, none)
-    }
+  shape = each(Animal.all.flat_map(extreme_shapes))
+  emblem = Emblem.of(shape)
+  outlines = emblem.full.mark.outlines
+  expect emblem.pose == shape.pose
+  expect is_inside(outlines[0], outlines[outlines.size - 1][0].center)
+  for removed in 0..=7 {
+    expect narrowest_gap(emblem.simplified(removed).mark.outlines) >= 6.0
   }
+}
+
+test "a lean hare's crescent clears its belly, and a lean whale's spout clears its head" {
+  shape = each(
+    Shape { animal: :hare, pose: [-18, 20, -20], plumpness: -20, most_radii: 9 },
+    Shape { animal: :whale, pose: [-4, 20, 20], plumpness: -20, most_radii: 5 },
+  )
+  emblem = Emblem.of(shape)
+  expect emblem.pose == shape.pose
+  expect narrowest_gap(emblem.full.mark.outlines) >= 6.0
 }
 
 test "pegs that share a name are the same circle" (animal: Animal, pose: Pose, plumpness: Setting) {

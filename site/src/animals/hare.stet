@@ -8,6 +8,9 @@ pub fn figure(leap: F64, perk: F64, stride: F64, plump: F64) -> Figure {
   hind = body.hinge(690, 540, -14 * stride)
   (haunch, chest) = (152 + 28 * plump, 114 + 26 * plump)
 
+  // A lean belly rises, so the crescent in the haunch has to end higher.
+  stifle = 562 + 20 * min(plump, 0)
+
   // Each peg has x and y, a radius unless it's a point, and the bend on the way to the next peg.
   outline: List<Peg> = [
     ears.point("Ear", 560, 135, 16),
@@ -39,7 +42,7 @@ pub fn figure(leap: F64, perk: F64, stride: F64, plump: F64) -> Figure {
   ]
   thigh: List<Peg> = [
     body.point("Thigh tip", 662, 400, -55).part_of("Thigh"),
-    body.point("Stifle", 578, 562, 8).part_of("Thigh"),
+    body.point("Stifle", 578, stifle, 8).part_of("Thigh"),
     body.circle("Thigh", 680, 512, 112, 8).optional(),
   ]
   inner_ear: List<Peg> = [

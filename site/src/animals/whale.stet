@@ -8,6 +8,9 @@ pub fn figure(breach: F64, lift: F64, paddle: F64, plump: F64) -> Figure {
   (top, belly) = (520 - girth, 520 + girth)
   flipper = body.hinge(420, belly, -16 * paddle)
 
+  // A lean head can be snapped up to a larger radius, so the spout leaves it room.
+  spout = top - 36 + 14 * min(plump, 0)
+
   // Each peg has x and y, a radius unless it's a point, and the bend on the way to the next peg.
   outline: List<Peg> = [
     tail.point("Notch", 835, 270, 55),
@@ -30,11 +33,11 @@ pub fn figure(breach: F64, lift: F64, paddle: F64, plump: F64) -> Figure {
     body.circle("Smile", 330, 590, 12, 40).optional(),
   ]
   near_drop: List<Peg> = [
-    body.point("Spout", 240, top - 36, -35).part_of("Front drop"),
+    body.point("Spout", 240, spout, -35).part_of("Front drop"),
     body.circle("Front drop", 165, top - 135, 46, 45).optional(),
   ]
   far_drop: List<Peg> = [
-    body.point("Spray", 262, top - 36, 40).part_of("Back drop"),
+    body.point("Spray", 262, spout, 40).part_of("Back drop"),
     body.circle("Back drop", 330, top - 170, 46, -30).optional(),
   ]
   Figure {
