@@ -26,6 +26,8 @@ test "an extreme pose is drawn as asked, with no pinch, and with its eye in its 
   for removed in 0..=7 {
     expect narrowest_gap(emblem.simplified(removed).mark.outlines) >= 6.0
   }
+
+  expect narrowest_gap(emblem.tiny.mark.outlines) >= 6.0
 }
 
 test "a lean hare's crescent clears its belly, and a lean whale's spout clears its head" {
@@ -36,6 +38,17 @@ test "a lean hare's crescent clears its belly, and a lean whale's spout clears i
   emblem = Emblem.of(shape)
   expect emblem.pose == shape.pose
   expect narrowest_gap(emblem.full.mark.outlines) >= 6.0
+}
+
+test "thickening leaves room by a fox's tail, a flamingo's beak and a hare's ear" {
+  shape = each(
+    Shape { animal: :fox, pose: [-19, -12, -13], plumpness: 20, faces_right: true },
+    Shape { pose: [-20, -20, 20], plumpness: 20, most_radii: 5, faces_right: true },
+    Shape { animal: :hare, pose: [-5, -20, -20], plumpness: 20, most_radii: 8 },
+  )
+  emblem = Emblem.of(shape)
+  expect emblem.pose == shape.pose
+  expect narrowest_gap(emblem.tiny.mark.outlines) >= 6.0
 }
 
 test "pegs that share a name are the same circle" (animal: Animal, pose: Pose, plumpness: Setting) {

@@ -4,13 +4,13 @@ import ../geometry/arc { Arc }
 import ../geometry/vector { Vector }
 
 const spacing = 2.0
-const widest = 8.0
+const widest = 11.0
 
 // `along` is how far the dot is from the start of its outline.
 data Dot { place: Vector, outline: Int, along: F64 }
 
 // How near an outline comes to another, or to itself after going at least 160 units either way
-// round. Anything from 8 units up is given as 8.
+// round. Anything from 11 units up is given as 11.
 pub fn narrowest_gap(outlines: [List<Arc>]) -> F64 {
   lengths = outlines.map(outline => outline.sum(arc => arc.length()))
   dots = dots_along(outlines).sorted_by(dot => dot.place.x.ordered_bits())

@@ -70,8 +70,8 @@ fn attempt(shape: Shape, pose: Pose, radii: [Int]) -> Emblem? {
   Emblem { pose, radii, full, steps, tiny: try tiny_version(shape, sketch, radii) }
 }
 
-// This has no optional circles, and is as much bolder as it can be without touching itself, so
-// that a leg still shows when it's less than a pixel wide.
+// This has no optional circles, and is as much bolder as it can be without a pinch, so that a
+// leg still shows when it's less than a pixel wide.
 fn tiny_version(shape: Shape, sketch: Sketch, radii: [Int]) -> Version? {
   claim if result is some(version) { version.keeps_to(radii) }
 

@@ -73,7 +73,7 @@ test "facing right gives the mirror image, arc for arc" {
 }
 
 test "a pose that an awkward list can't draw is eased, and no more than it has to be" {
-  (shape, awkward) = (Shape { pose: [-20, -20, -20] }, [12, 75, 220, 900])
-  expect nearest_drawable(shape, awkward).pose == [-17, -17, -17]
-  expect attempt(shape, [-18, -18, -18], awkward) is none
+  (shape, awkward) = (Shape { pose: [-20, -20, -20] }, [12, 71, 220, 900])
+  expect nearest_drawable(shape, awkward).pose == [-16, -16, -16]
+  expect attempt(shape, [-17, -17, -17], awkward) is none
 }

@@ -1,6 +1,7 @@
 // The rules that every emblem keeps. Other code proposes outlines, and this file decides.
 import ../geometry/arc { Arc }
 import ../geometry/vector { Vector }
+import ./pinches { is_pinched }
 
 // An animal is about 900 units across, so this leaves room for rounding and for nothing else.
 const tolerance = 1e-6
@@ -20,6 +21,7 @@ pub type Mark {
   }
   // Outlines that cut across each other would show a corner that nobody marked.
   claim not is_tangled(@outlines, @corners)
+  claim not is_pinched(@outlines)
 
 // Gives none if the outlines break a rule, or have more than `most_radii` different radii.
 pub fn Mark.of(outlines: List<List<Arc>>, corners: List<Corner>, most_radii: Int) -> Mark? {
@@ -31,6 +33,7 @@ pub fn Mark.of(outlines: List<List<Arc>>, corners: List<Corner>, most_radii: Int
   radii = distinct_radii(outlines)
   if radii.size > most_radii or is_tangled(outlines, corners) { return none }
   if not outlines.all(outline => is_closed(outline) and is_smooth(outline, corners)) { return none }
+  if is_pinched(outlines) { return none }
   Mark { outlines, corners, radii }
 }
 

@@ -31,6 +31,22 @@ test "each radius counts once toward the limit" {
 }
 
 test "an outline may be inside another, but may not cut across it" {
-  expect Mark.of([disc(0.0, 7), disc(2.0, 3)], [], 2) is not none
-  expect Mark.of([disc(0.0, 7), disc(5.0, 3)], [], 2) is none
+  expect Mark.of([disc(0.0, 70), disc(20.0, 30)], [], 2) is not none
+  expect Mark.of([disc(0.0, 70), disc(50.0, 30)], [], 2) is none
+}
+
+test "an outline may not all but touch another" {
+  expect Mark.of([disc(0.0, 70), disc(each(35.0, 105.0), 30)], [], 2) is none
+}
+
+test "an outline may not cut across itself, even in a loop that's too small to be a pinch" {
+  // Half circles, above the axis and below it by turns, go from x = -2 to 2, 0, 4 and back.
+  curl: List<Arc> = [
+    Arc { center: Vector {}, radius: 2, start: pi, sweep: pi },
+    Arc { center: Vector { x: 1.0 }, radius: 1, start: 0.0, sweep: pi },
+    Arc { center: Vector { x: 2.0 }, radius: 2, start: pi, sweep: pi },
+    Arc { center: Vector { x: 1.0 }, radius: 3, start: 0.0, sweep: pi },
+  ]
+  expect is_closed(curl) and is_smooth(curl, []) and not is_pinched([curl])
+  expect Mark.of([curl], [], 3) is none
 }
