@@ -84,8 +84,11 @@ fn is_smooth(outline: [Arc], corners: [Corner]) -> Bool {
 
 fn is_tangled(outlines: [List<Arc>], corners: [Corner]) -> Bool {
   arcs = outlines.flat_map(outline => outline)
+  middles = arcs.map(arc => arc.point(0.5))
   for i, arc in arcs {
-    for other in arcs[..i] {
+    for j, other in arcs[..i] {
+      // Most pairs are too far apart to reach each other.
+      if middles[i].distance_to(middles[j]) > (arc.length() + other.length()) / 2.0 { continue }
       if arc.crossings(other).any(place => not is_marked(place, corners)) { return true }
     }
   }

@@ -50,3 +50,18 @@ test "an outline may not cut across itself, even in a loop that's too small to b
   expect is_closed(curl) and is_smooth(curl, []) and not is_pinched([curl])
   expect Mark.of([curl], [], 3) is none
 }
+
+// An arc that has the origin somewhere between its ends.
+data Pass { radius: u8, sweep: u8, lead: u8, is_clockwise: Bool }
+
+fn Pass.arc(self, heading: F64) -> Arc {
+  way = if @is_clockwise { 1 } else { -1 }
+  (radius, sweep) = ((Int(@radius) + 1) * way, F64((Int(@sweep) + 1) * way) / 41.0)
+  center = Vector.toward(heading + pi / 2.0) * F64(radius)
+  Arc.from_heading(center, radius, heading - sweep * (F64(@lead) + 1.0) / 257.0, sweep)
+}
+
+test "arcs that pass one point at an angle are tangled" (one: Pass, other: Pass, a: u8, b: u8) {
+  angle = (F64(b) + 5.0) / 85.0
+  expect is_tangled([[one.arc(F64(a))], [other.arc(F64(a) + angle)]], [])
+}
