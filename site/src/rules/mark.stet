@@ -103,5 +103,7 @@ fn flows_into(arc: Arc, next: Arc) -> Bool {
 }
 
 fn is_marked(place: Vector, corners: [Corner]) -> Bool {
+  claim result == any corner in corners { corner.place.distance_to(place) <= 0.000001 }
+
   corners.any(corner => corner.place.distance_to(place) <= tolerance)
 }

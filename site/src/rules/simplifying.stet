@@ -1,5 +1,5 @@
 // Removes the optional circles one by one, always taking the one that will be missed least.
-import ./joining { corners, join }
+import ./joining { are_points_of, corners, join }
 import ./mark { Mark }
 import ./silhouette { changed_area }
 import ./sketch { Sketch }
@@ -27,6 +27,7 @@ pub spec fn Version.keeps_to(self, radii: [Int]) -> Bool {
 pub spec fn Version.is_drawn_from(self, sketch: Sketch, radii: [Int]) -> Bool {
   identical(@sketch, sketch)
     and identical(join(sketch, radii), some(@mark.outlines))
+    and are_points_of(@mark.corners, sketch)
     and @keeps_to(radii)
 }
 
