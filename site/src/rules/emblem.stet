@@ -9,6 +9,9 @@ import ./snapping { snap }
 pub const tightest_limit = 4
 pub const loosest_limit = 9
 
+// How far the tiny mark's outline may be pushed outward, from the boldest down.
+const thickenings = [11.0, 8.0, 5.0, 2.0]
+
 pub type RadiusLimit = Int where tightest_limit <= it <= loosest_limit
 
 pub data Shape {
@@ -23,7 +26,9 @@ pub data Shape {
 pub data Emblem { pose: Pose, radii: List<Int>, full: Version, steps: List<Step>, tiny: Version }
 
 pub fn Emblem.of(shape: Shape) -> Emblem {
-  claim result.keeps_rules(shape.most_radii)
+  claim result.radii.size <= shape.most_radii
+  claim result.keeps_rules(shape)
+  claim result.is_eased_least(shape)
 
   // The list comes from the animal at rest, so that it holds still while the pose changes.
   at_rest = Sketch.of(shape.animal.figure([0, 0, 0], shape.plumpness)) else panic("no sketch")
@@ -33,7 +38,8 @@ pub fn Emblem.of(shape: Shape) -> Emblem {
 // Every pose that's been tried can be drawn, but there are too many to try all. One that can't is
 // eased toward rest, where the tests have drawn every animal, plumpness and limit.
 fn nearest_drawable(shape: Shape, radii: [Int]) -> Emblem {
-  claim result.keeps_rules(radii.size)
+  claim identical(result.radii, radii) and result.keeps_rules(shape)
+  claim result.is_eased_least(shape)
 
   for notches in 0..=farthest {
     if attempt(shape, eased(shape.pose, notches), radii) is some(emblem) { return emblem }
@@ -42,11 +48,35 @@ fn nearest_drawable(shape: Shape, radii: [Int]) -> Emblem {
   panic("the {shape.animal.name} can't be drawn even at rest")
 }
 
-pub spec fn Emblem.keeps_rules(self, most_radii: Int) -> Bool {
-  @radii.size <= most_radii
-    and @full.keeps_to(@radii)
-    and @tiny.keeps_to(@radii)
+// Every mark is of the chosen animal, plumpness and facing, in the emblem's pose, and the steps go
+// on until there's no optional circle left.
+pub spec fn Emblem.keeps_rules(self, shape: Shape) -> Bool {
+  Sketch.of(shape.animal.figure(@pose, shape.plumpness)) is some(sketch)
+    and faces_as_chosen(@full, snap(sketch, @radii), shape, @radii)
     and are_gentlest(@full, @steps, @radii)
+    and after(@full, @steps, @steps.size).sketch.optional_circles().is_empty()
+    and is_tiny(@tiny, sketch, shape, @radii)
+}
+
+// The version is one piece, has no optional circles, and is drawn from the sketch made thicker.
+spec fn is_tiny(version: Version, sketch: Sketch, shape: Shape, radii: [Int]) -> Bool {
+  version.mark.outlines.size == 1 and version.sketch.is_bare() and any thickening in thickenings {
+    thickening > 0.0
+      and faces_as_chosen(version, snap(sketch, radii, thickening: thickening).bare(), shape, radii)
+  }
+}
+
+// The animals are written facing left.
+spec fn faces_as_chosen(version: Version, snapped: Sketch, shape: Shape, radii: [Int]) -> Bool {
+  version.is_drawn_from(if shape.faces_right { snapped.mirrored() } else { snapped }, radii)
+}
+
+// The pose is the chosen one, or else the first on the way from there to rest that can be drawn.
+pub spec fn Emblem.is_eased_least(self, shape: Shape) -> Bool {
+  any notches in 0..=farthest {
+    @pose == eased(shape.pose, notches)
+      and every fewer in 0..notches { attempt(shape, eased(shape.pose, fewer), @radii) is none }
+  }
 }
 
 // The mark with this many of its optional circles removed.
@@ -62,7 +92,9 @@ pub proof fn dial_is_obeyed(shape: Shape, removed: Int) {
 }
 
 fn attempt(shape: Shape, pose: Pose, radii: [Int]) -> Emblem? {
-  claim if result is some(emblem) { emblem.keeps_rules(radii.size) }
+  claim if result is some(emblem) {
+    emblem.pose == pose and identical(emblem.radii, radii) and emblem.keeps_rules(shape)
+  }
 
   sketch = try Sketch.of(shape.animal.figure(pose, shape.plumpness))
   full = try Version.of(shape.orient(snap(sketch, radii)), radii)
@@ -73,12 +105,12 @@ fn attempt(shape: Shape, pose: Pose, radii: [Int]) -> Emblem? {
 // This has no optional circles, and is as much bolder as it can be without a pinch, so that a
 // leg still shows when it's less than a pixel wide.
 fn tiny_version(shape: Shape, sketch: Sketch, radii: [Int]) -> Version? {
-  claim if result is some(version) { version.keeps_to(radii) }
+  claim if result is some(version) { is_tiny(version, sketch, shape, radii) }
 
-  for thickening in [11.0, 8.0, 5.0, 2.0, 0.0] {
-    var bare = snap(sketch, radii, thickening: thickening)
-    for circle in sketch.optional_circles() { bare = bare.without(circle) }
-    if Version.of(shape.orient(bare), radii) is some(version) { return version }
+  for thickening in thickenings {
+    bare = snap(sketch, radii, thickening: thickening).bare()
+    version = Version.of(shape.orient(bare), radii) else continue
+    if version.mark.outlines.size == 1 { return version }
   }
 
   none
@@ -91,6 +123,14 @@ fn Shape.orient(self, snapped: Sketch) -> Sketch {
 }
 
 fn eased(take pose: Pose, notches: Int) -> Pose {
+  require 0 <= notches <= farthest
+
+  // Each slider moves that many notches toward rest, and stops there.
+  claim every i in 0..3 {
+    result[i]
+      == if old pose[i] < 0 { min(old pose[i] + notches, 0) } else { max(old pose[i] - notches, 0) }
+  }
+
   for edit setting in pose { setting -= setting.clamp(-notches, notches) }
   pose
 }

@@ -76,6 +76,10 @@ pub fn Sketch.optional_circles(self) -> List<Text> {
     if stop.peg.part is some(name) { result.has(name) }
   }
 
+  claim every name in result {
+    any stop in @stops() { stop.peg.part == name }
+  }
+
   var names = List<Text>()
   for stop in @stops() {
     if stop.peg.part is some(name) and not names.has(name) { names.push(name) }
@@ -103,8 +107,26 @@ pub fn Sketch.without(self, circle: Str) -> Sketch {
   Sketch { rings: rings.filter(ring => not ring.is_empty()) }
 }
 
+// Leaves out every optional circle.
+pub fn Sketch.bare(self) -> Sketch {
+  claim result.is_bare()
+
+  rings = @rings.map(ring => ring.filter(stop => stop.peg.part is none))
+  Sketch { rings: rings.filter(ring => not ring.is_empty()) }
+}
+
+pub spec fn Sketch.is_bare(self) -> Bool {
+  every ring in @rings {
+    every stop in ring { stop.peg.part is none }
+  }
+}
+
 // The same sketch, facing the other way. Each ring still runs clockwise from the same first peg.
-pub fn Sketch.mirrored(self) -> Sketch { Sketch { rings: @rings.map(mirrored_ring) } }
+pub fn Sketch.mirrored(self) -> Sketch {
+  claim if @is_bare() { result.is_bare() }
+
+  Sketch { rings: @rings.map(mirrored_ring) }
+}
 
 fn mirrored_ring(ring: [Stop]) -> List<Stop> {
   List.filled_by(ring.size, i => {
