@@ -1,7 +1,9 @@
 // From the sliders to the finished marks.
 import ../animals/animal { Animal, Pose, Setting, farthest }
+import ./figure { Figure, Role }
+import ./points { are_named_by, are_points_of, points_are_named }
 import ./radii { choose_radii }
-import ./simplifying { Step, Version, after, are_gentlest, simplify }
+import ./simplifying { Step, Version, after, are_gentlest, simplify, steps_show }
 import ./sketch { Sketch }
 import ./snapping { snap }
 
@@ -28,6 +30,7 @@ pub data Emblem { pose: Pose, radii: List<Int>, full: Version, steps: List<Step>
 pub fn Emblem.of(shape: Shape) -> Emblem {
   claim result.radii.size <= shape.most_radii
   claim result.keeps_rules(shape)
+  claim result.shows(shape.animal.figure(result.pose, shape.plumpness))
   claim result.is_eased_least(shape)
 
   // The list comes from the animal at rest, so that it holds still while the pose changes.
@@ -38,7 +41,9 @@ pub fn Emblem.of(shape: Shape) -> Emblem {
 // Every pose that's been tried can be drawn, but there are too many to try all. One that can't is
 // eased toward rest, where the tests have drawn every animal, plumpness and limit.
 fn nearest_drawable(shape: Shape, radii: [Int]) -> Emblem {
+  require not radii.has(0)
   claim identical(result.radii, radii) and result.keeps_rules(shape)
+  claim result.shows(shape.animal.figure(result.pose, shape.plumpness))
   claim result.is_eased_least(shape)
 
   for notches in 0..=farthest {
@@ -71,6 +76,12 @@ spec fn faces_as_chosen(version: Version, snapped: Sketch, shape: Shape, radii: 
   version.is_drawn_from(if shape.faces_right { snapped.mirrored() } else { snapped }, radii)
 }
 
+// Every mark has the animal's pegs, less some optional ones, and has its corners on their points.
+pub spec fn Emblem.shows(self, figure: Figure) -> Bool {
+  @tiny.shows(figure)
+    and every removed in 0..=@steps.size { after(@full, @steps, removed).shows(figure) }
+}
+
 // The pose is the chosen one, or else the first on the way from there to rest that can be drawn.
 pub spec fn Emblem.is_eased_least(self, shape: Shape) -> Bool {
   any notches in 0..=farthest {
@@ -89,23 +100,57 @@ pub proof fn dial_is_obeyed(shape: Shape, removed: Int) {
   claim every outline in Emblem.of(shape).simplified(removed).mark.outlines {
     every arc in outline { Emblem.of(shape).radii.has(arc.radius) }
   }
+
+  claim every outline in Emblem.of(shape).tiny.mark.outlines {
+    every arc in outline { Emblem.of(shape).radii.has(arc.radius) }
+  }
+}
+
+// No joint is let off being smooth unless the animal has a point there, and no beak is ever lost.
+pub proof fn corners_are_the_animals(shape: Shape, removed: Int) {
+  spec emblem = Emblem.of(shape)
+  spec figure = shape.animal.figure(emblem.pose, shape.plumpness)
+
+  require 0 <= removed <= emblem.steps.size
+
+  claim are_named_by(emblem.simplified(removed).mark.corners, figure)
+  claim are_named_by(emblem.tiny.mark.corners, figure)
+
+  spec version = emblem.simplified(removed)
+  points_are_named(version.mark.corners, version.sketch, figure)
+  points_are_named(emblem.tiny.mark.corners, emblem.tiny.sketch, figure)
 }
 
 fn attempt(shape: Shape, pose: Pose, radii: [Int]) -> Emblem? {
+  require not radii.has(0)
   claim if result is some(emblem) {
     emblem.pose == pose and identical(emblem.radii, radii) and emblem.keeps_rules(shape)
   }
 
-  sketch = try Sketch.of(shape.animal.figure(pose, shape.plumpness))
+  claim if result is some(emblem) { emblem.shows(shape.animal.figure(pose, shape.plumpness)) }
+
+  figure = shape.animal.figure(pose, shape.plumpness)
+  sketch = try Sketch.of(figure)
   full = try Version.of(shape.orient(snap(sketch, radii)), radii)
   steps = try simplify(full, radii)
+  prove full.shows(figure)
+  prove every removed in 0..=steps.size { after(full, steps, removed).shows(figure) } by {
+    steps_show(full, steps, radii, figure, removed)
+  }
+
   Emblem { pose, radii, full, steps, tiny: try tiny_version(shape, sketch, radii) }
 }
 
 // This has no optional circles, and is as much bolder as it can be without a pinch, so that a
 // leg still shows when it's less than a pixel wide.
 fn tiny_version(shape: Shape, sketch: Sketch, radii: [Int]) -> Version? {
+  require not radii.has(0)
   claim if result is some(version) { is_tiny(version, sketch, shape, radii) }
+  claim if result is some(version) {
+    are_points_of(version.mark.corners, version.sketch) and every role: Role {
+      version.sketch.has(role) == (sketch.has(role) and role.part is none)
+    }
+  }
 
   for thickening in thickenings {
     bare = snap(sketch, radii, thickening: thickening).bare()

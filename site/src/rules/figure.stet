@@ -10,6 +10,13 @@ pub data Peg { name: Text, circle: Circle, bend: F64, part: Text? = none }
 pub fn Peg.is_point(self) -> Bool { @circle.radius == 0.0 }
 pub fn Peg.is_hollow(self) -> Bool { @circle.radius < 0.0 }
 
+// What a peg is to its animal, which stays the same however it's moved or resized.
+pub data Role { name: Text, part: Text?, is_point: Bool }
+
+pub spec fn Peg.role(self) -> Role {
+  Role { name: @name, part: @part, is_point: @circle.radius == 0.0 }
+}
+
 // Lets simplifying remove this circle.
 pub fn Peg.optional(self) -> Peg { @part_of(@name) }
 
@@ -18,6 +25,12 @@ pub fn Peg.part_of(self, circle: Str) -> Peg { Peg { ..self, part: circle } }
 
 // The pegs of each outline, in clockwise order.
 pub data Figure { rings: List<List<Peg>> }
+
+pub spec fn Figure.has(self, role: Role) -> Bool {
+  any ring in @rings {
+    any peg in ring { peg.role() == role }
+  }
+}
 
 // A rigid part of an animal. Its pegs are written where they are at rest, with bends in degrees,
 // and it carries them to where they are in the pose.

@@ -7,7 +7,6 @@ import math { pi, tau }
 import ../geometry/arc { Arc }
 import ../geometry/circle { Bridge, Circle, bridge }
 import ../geometry/vector { shortest_turn }
-import ./mark { Corner }
 import ./sketch { Sketch, Stop }
 
 const dent_length = 60.0
@@ -20,22 +19,6 @@ pub fn join(sketch: Sketch, radii: [Int]) -> List<List<Arc>>? {
   var outlines = List<List<Arc>>()
   for ring in sketch.rings { outlines.push(try join_ring(ring, radii)) }
   outlines
-}
-
-// There's one corner for each peg that has no radius, with its name and in its place, and no other.
-pub spec fn are_points_of(corners: [Corner], sketch: Sketch) -> Bool {
-  points = sketch.stops().filter(stop => stop.peg.circle.radius == 0.0)
-  corners.size == points.size and every i in 0..points.size {
-    corners[i].name == points[i].peg.name
-      and identical(corners[i].place, points[i].peg.circle.center)
-  }
-}
-
-pub fn corners(sketch: Sketch) -> List<Corner> {
-  claim are_points_of(result, sketch)
-
-  points = sketch.stops().filter(stop => stop.peg.is_point())
-  points.map(stop => Corner { name: stop.peg.name, place: stop.peg.circle.center })
 }
 
 fn join_ring(ring: [Stop], radii: [Int]) -> List<Arc>? {

@@ -1,3 +1,4 @@
+import ./points { corners }
 import ./mark { Mark }
 import ./samples { pear }
 import ./snapping { snap }

@@ -16,12 +16,14 @@ data Wish { size: F64, weight: F64 }
 data Group { weight: F64 = 0.0, sum: F64 = 0.0, squares: F64 = 0.0 }
 
 // Radii for the smallest few wishes, and how far they miss them.
-data Plan { radii: List<Int>, error: F64 }
+type Plan { radii: List<Int>, error: F64 }
+  claim every radius in @radii { radius > 0 }
 
 // At most `most` whole radii, from the smallest up.
 pub fn choose_radii(sketch: Sketch, most: Int) -> List<Int> {
   require most >= 1
   claim result.size <= most
+  claim every radius in result { radius > 0 }
 
   curved = wishes(sketch).filter(wish => wish.size < flat_from.ln())
   best_radii(curved.sorted_by(wish => wish.size.ordered_bits()), most - 1) + [long_radius]
@@ -57,6 +59,7 @@ fn wish_for(radius: F64, weight: F64) -> Wish { Wish { size: radius.abs().ln(), 
 fn best_radii(sorted: [Wish], most: Int) -> List<Int> {
   require most >= 0
   claim result.size <= most
+  claim every radius in result { radius > 0 }
 
   var plans = List.filled(sorted.size + 1, Plan { radii: [], error: F64.infinity() })
   plans[0].error = 0.0

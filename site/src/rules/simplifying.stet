@@ -1,5 +1,7 @@
 // Removes the optional circles one by one, always taking the one that will be missed least.
-import ./joining { are_points_of, corners, join }
+import ./figure { Figure, Role }
+import ./joining { join }
+import ./points { are_named_by, are_points_of, corners, points_are_named }
 import ./mark { Mark }
 import ./silhouette { changed_area }
 import ./sketch { Sketch }
@@ -61,6 +63,18 @@ pub fn simplify(full: Version, radii: [Int]) -> List<Step>? {
 
 pub spec fn are_gentlest(full: Version, steps: [Step], radii: [Int]) -> Bool {
   every i in 0..steps.size { is_gentlest(after(full, steps, i), steps[i], radii) }
+}
+
+pub spec fn Version.shows(self, figure: Figure) -> Bool {
+  @sketch.keeps_to(figure) and are_points_of(@mark.corners, @sketch)
+}
+
+// However many steps are taken, no peg is added, and only optional ones are lost.
+pub proof fn steps_show(full: Version, steps: [Step], radii: [Int], figure: Figure, count: Int) {
+  require are_gentlest(full, steps, radii), full.shows(figure), 0 <= count <= steps.size
+  claim after(full, steps, count).shows(figure)
+
+  if count > 0 { steps_show(full, steps, radii, figure, count - 1) }
 }
 
 // What's left after the first `count` steps.

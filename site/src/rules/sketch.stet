@@ -3,7 +3,7 @@
 import math { tau }
 import ../geometry/circle { bridge_with_bend }
 import ../geometry/vector { Vector, shortest_turn }
-import ./figure { Figure, Peg }
+import ./figure { Figure, Peg, Role }
 
 // The animals are drawn on a square about this wide.
 const width = 1000.0
@@ -27,8 +27,29 @@ pub fn Stop.turn(self) -> F64 {
   ((turn * way + most_doubling_back).floor_mod(tau) - most_doubling_back) * way
 }
 
+pub spec fn Sketch.has(self, role: Role) -> Bool {
+  any ring in @rings {
+    any stop in ring { stop.peg.role() == role }
+  }
+}
+
+// Every peg is one of the figure's, and only optional ones are missing.
+pub spec fn Sketch.keeps_to(self, figure: Figure) -> Bool {
+  every role: Role {
+    if @has(role) { figure.has(role) } else { role.part is not none or not figure.has(role) }
+  }
+}
+
+pub spec fn are_alike(ring: [Stop], other: [Stop]) -> Bool {
+  ring.size == other.size and every i in 0..ring.size { ring[i].peg.role() == other[i].peg.role() }
+}
+
 // Gives none if the figure's circles are too crowded to join.
 pub fn Sketch.of(figure: Figure) -> Sketch? {
+  claim if result is some(sketch) {
+    every role: Role { sketch.has(role) == figure.has(role) }
+  }
+
   var rings = List<List<Stop>>()
   for pegs in figure.rings { rings.push(try trace_ring(pegs)) }
   Sketch { rings }
@@ -37,6 +58,10 @@ pub fn Sketch.of(figure: Figure) -> Sketch? {
 pub fn Sketch.stops(self) -> List<Stop> { @rings.flat_map(ring => ring) }
 
 fn trace_ring(pegs: [Peg]) -> List<Stop>? {
+  claim if result is some(traced) {
+    traced.size == pegs.size and every i in 0..pegs.size { traced[i].peg.role() == pegs[i].role() }
+  }
+
   var ring = pegs.map(peg => Stop { peg, arriving: 0.0, leaving: tau })
   if ring.size == 1 { return ring }
 
@@ -54,6 +79,8 @@ fn trace_ring(pegs: [Peg]) -> List<Stop>? {
 // A pen can't pass from a circle to one that's inside it, or to a hollow that overlaps it. Where
 // neighbors are like that, this pushes the smaller one clear.
 pub fn make_room(edit ring: List<Stop>) {
+  claim are_alike(ring, old ring)
+
   // A push can crowd the neighbor on the other side, so go round a few times.
   for step in 0..ring.size * 4 {
     (one, other) = (ring[step % ring.size].peg, ring[(step + 1) % ring.size].peg)
@@ -103,6 +130,8 @@ pub fn Sketch.without(self, circle: Str) -> Sketch {
     }
   }
 
+  claim every role: Role { result.has(role) == (@has(role) and role.part != circle) }
+
   rings = @rings.map(ring => ring.filter(stop => stop.peg.part != circle))
   Sketch { rings: rings.filter(ring => not ring.is_empty()) }
 }
@@ -110,6 +139,7 @@ pub fn Sketch.without(self, circle: Str) -> Sketch {
 // Leaves out every optional circle.
 pub fn Sketch.bare(self) -> Sketch {
   claim result.is_bare()
+  claim every role: Role { result.has(role) == (@has(role) and role.part is none) }
 
   rings = @rings.map(ring => ring.filter(stop => stop.peg.part is none))
   Sketch { rings: rings.filter(ring => not ring.is_empty()) }
@@ -124,11 +154,19 @@ pub spec fn Sketch.is_bare(self) -> Bool {
 // The same sketch, facing the other way. Each ring still runs clockwise from the same first peg.
 pub fn Sketch.mirrored(self) -> Sketch {
   claim if @is_bare() { result.is_bare() }
+  claim every role: Role { result.has(role) == @has(role) }
 
   Sketch { rings: @rings.map(mirrored_ring) }
 }
 
 fn mirrored_ring(ring: [Stop]) -> List<Stop> {
+  claim result.size == ring.size
+  claim every i in 0..ring.size {
+    opposite = if i == 0 { 0 } else { ring.size - i }
+    result[i].peg.role() == ring[opposite].peg.role()
+      and result[opposite].peg.role() == ring[i].peg.role()
+  }
+
   List.filled_by(ring.size, i => {
     var stop = ring[(ring.size - i) % ring.size]
     stop.peg.circle.center.x = width - stop.peg.circle.center.x

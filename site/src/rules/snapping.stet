@@ -1,31 +1,41 @@
 // Gives each circle a size from the short list, and moves it so that the outline stays put.
 import ../geometry/circle { Circle, outward }
 import ../geometry/vector { Vector }
+import ./figure { Peg, Role }
 import ./radii { nearest }
-import ./sketch { Sketch, Stop, make_room }
+import ./sketch { Sketch, Stop, are_alike, make_room }
 
 // This holds a circle back from sliding far for little gain.
 const stiffness = 0.08
 
 // `thickening` also pushes the whole outline outward by that many units.
 pub fn snap(sketch: Sketch, radii: [Int], thickening: F64 = 0.0) -> Sketch {
-  var snapped = sketch
-  for edit ring in snapped.rings {
-    circles = ring.map(stop => {
-      touches = ring.filter(other => other.peg.name == stop.peg.name)
-      resized(stop.peg.circle, touches, radii, thickening)
-    })
-
-    for i, circle in circles { ring[i].peg.circle = circle }
-    if ring.size > 1 { make_room(edit ring) }
+  claim if not radii.has(0) {
+    every role: Role { result.has(role) == sketch.has(role) }
   }
 
+  Sketch { rings: sketch.rings.map(ring => snap_ring(ring, radii, thickening)) }
+}
+
+fn snap_ring(ring: [Stop], radii: [Int], thickening: F64) -> List<Stop> {
+  claim if not radii.has(0) { are_alike(result, ring) }
+
+  var snapped = ring.map(stop => {
+    touches = ring.filter(other => other.peg.name == stop.peg.name)
+    circle = resized(stop.peg.circle, touches, radii, thickening)
+    Stop { ..stop, peg: Peg { ..stop.peg, circle } }
+  })
+
+  if snapped.size > 1 { make_room(edit snapped) }
   snapped
 }
 
 fn resized(circle: Circle, touches: [Stop], radii: [Int], thickening: F64) -> Circle {
+  claim if not radii.has(0) { (result.radius == 0.0) == (circle.radius == 0.0) }
+
   (wanted, way) = (circle.radius + thickening, circle.radius.sign())
-  radius = F64(nearest(radii, max(wanted * way, 1.0))) * way
+  size = F64(nearest(radii, max(wanted * way, 1.0)))
+  radius = if circle.radius == 0.0 { 0.0 } else if way < 0.0 { -size } else { size }
   normals = touches.flat_map(
     stop => [0.0, 0.5, 1.0].map(share => outward(stop.arriving + stop.turn() * share))
   )
