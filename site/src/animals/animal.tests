@@ -1,28 +1,22 @@
 // An outline can keep every rule and still be a poor animal. These tests look for that at the ends
-// of the sliders, where it's likeliest.
+// of the sliders, where it's likeliest, and here and there between them.
 import ../rules/dots { narrowest_gap }
 import ../rules/emblem { Emblem, Shape }
 import ../rules/pixels { is_inside }
+import ../rules/shapes { extreme_shapes, scattered_shapes }
 
-fn extreme_shapes(animal: Animal) -> List<Shape> {
-  var shapes = List<Shape>()
-  for ends in 0..16 {
-    at = [1, 2, 4, 8].map(bit => if (ends & bit) == 0 { -farthest } else { farthest })
-    for most_radii in [4, 6, 9] {
-      shapes.push(Shape { animal, pose: [at[0], at[1], at[2]], plumpness: at[3], most_radii })
-    }
-  }
-
-  shapes
-}
-
-test "an extreme pose is drawn as asked, with no pinch, and with its eye in its head" {
+test "a pose is drawn as asked, with no pinch, and with its eye and other holes inside it" {
   set_time_limit(5m)
-  shape = each(Animal.all.flat_map(extreme_shapes))
+  shape = each(extreme_shapes() + scattered_shapes(5))
   emblem = Emblem.of(shape)
   outlines = emblem.full.mark.outlines
-  expect emblem.pose == shape.pose
+  expect emblem.pose == shape.pose and emblem.steps.size == 7
   expect is_inside(outlines[0], outlines[outlines.size - 1][0].center)
+  for i in 1..outlines.size {
+    is_spout = emblem.full.sketch.rings[i][0].peg.name is "Spout" | "Spray"
+    expect is_inside(outlines[0], outlines[i][0].point(0.0)) != is_spout
+  }
+
   for removed in 0..=7 {
     expect narrowest_gap(emblem.simplified(removed).mark.outlines) >= 6.0
   }

@@ -1,5 +1,7 @@
+import ../geometry/arc { Arc }
 import ./joining { join }
 import ./pixels { differing_pixels }
+import ./shapes { extreme_shapes, scattered_shapes }
 import ./silhouette { area }
 
 // Easing ends at rest, so this is what shows that there's an emblem for every setting.
@@ -23,27 +25,26 @@ test "all of an emblem's marks together keep within the limit" (shape: Shape) {
 }
 
 test "counting pixels agrees that each step changes the silhouette least" {
-  set_time_limit(2m)
-  for animal in Animal.all {
-    emblem = Emblem.of(Shape { animal, pose: [12, -7, 16], plumpness: 9 })
-    for i, step in emblem.steps {
-      before = emblem.simplified(i)
-      changed = differing_pixels(before.mark.outlines, step.left.mark.outlines)
-      expect (step.area - changed).abs() <= 10 + changed / 100
-      for circle in before.sketch.optional_circles() {
-        other_way = join(before.sketch.without(circle), emblem.radii) else panic("not joined")
-        expect changed <= differing_pixels(before.mark.outlines, other_way)
-      }
+  set_time_limit(5m)
+  posed = Animal.all.map(animal => Shape { animal, pose: [12, -7, 16], plumpness: 9 })
+  emblem = Emblem.of(each(posed + scattered_shapes(1)))
+  for i, step in emblem.steps {
+    before = emblem.simplified(i)
+    changed = differing_pixels(before.mark.outlines, step.left.mark.outlines)
+    expect (step.area - changed).abs() <= 10 + changed / 100
+    for circle in before.sketch.optional_circles() {
+      other_way = join(before.sketch.without(circle), emblem.radii) else panic("not joined")
+      expect changed <= differing_pixels(before.mark.outlines, other_way)
     }
   }
 }
 
 test "the tiny mark is one piece, with no optional circles, and is bolder" {
-  for animal in Animal.all {
-    emblem = Emblem.of(Shape { animal })
-    expect emblem.tiny.mark.outlines.size == 1 and emblem.tiny.sketch.optional_circles().is_empty()
-    expect area(emblem.tiny.mark.outlines) > area(emblem.simplified(7).mark.outlines)
-  }
+  set_time_limit(5m)
+  at_rest = Animal.all.map(animal => Shape { animal })
+  emblem = Emblem.of(each(at_rest + extreme_shapes() + scattered_shapes(5)))
+  expect emblem.tiny.mark.outlines.size == 1 and emblem.tiny.sketch.optional_circles().is_empty()
+  expect area(emblem.tiny.mark.outlines) > area(emblem.simplified(7).mark.outlines)
 }
 
 test "a plumper animal covers more" {
@@ -58,9 +59,17 @@ expect eased([20, -2, -9], 3) == [17, 0, -6]
 expect eased([20, -20, 5], farthest) == [0, 0, 0]
 
 test "facing right gives the mirror image, arc for arc" {
-  shape = Shape { animal: each(Animal.all), pose: [5, 10, -15] }
-  left = Emblem.of(shape).full.mark.arcs()
-  right = Emblem.of(Shape { ..shape, faces_right: true }).full.mark.arcs()
+  set_time_limit(5m)
+  posed = Animal.all.map(animal => Shape { animal, pose: [5, 10, -15] })
+  shape = each(posed + scattered_shapes(2))
+  left = Emblem.of(Shape { ..shape, faces_right: false })
+  right = Emblem.of(Shape { ..shape, faces_right: true })
+  expect_mirrored(left.full.mark.arcs(), right.full.mark.arcs())
+  expect_mirrored(left.tiny.mark.arcs(), right.tiny.mark.arcs())
+  expect_mirrored(left.simplified(7).mark.arcs(), right.simplified(7).mark.arcs())
+}
+
+fn expect_mirrored(left: [Arc], right: [Arc]) {
   expect left.size == right.size
   for arc in left {
     var middle = arc.point(0.5)
