@@ -1,4 +1,8 @@
 import test_tabs { css, open_tab, becomes_true }
+import ./drawings/picture { Picture, read_png }
+import ./geometry/vector { Vector }
+import ./rules/emblem { Emblem, Shape }
+import ./rules/pixels { Stencil, differing_pixels }
 import ./steps { shown_path }
 
 with test_tabs
@@ -47,4 +51,51 @@ test "each mark is saved as a square PNG of its own size" {
     expect files[i].body[1..4] == "PNG".bytes
     expect files[i].body.be32(16) == u32(side) and files[i].body.be32(20) == u32(side)
   }
+}
+
+test "each PNG shows the whole of its own mark, in the chosen color on a clear ground" {
+  set_time_limit(2m)
+  tab = open_tab("/?animal=hare&a=8&plump=-6&simple=2&facing=right")
+  tab.click("Plum")
+  tab.click("Download the mark as PNG")
+  tab.click("Download the tiny mark as PNG")
+  expect becomes_true(20s, () => tab.downloads().size == 2)
+
+  hare = Emblem.of(Shape { animal: :hare, pose: [8, 0, 0], plumpness: -6, faces_right: true })
+  for i, mark in [hare.simplified(2).mark, hare.tiny.mark] {
+    picture = read_png(tab.downloads()[i].body)
+    expect_shape(picture, mark)
+    expect picture.pixels.chunks(4).all(pixel => pixel[3] < 255 or pixel[..3] == [0x75, 0x38, 0x7f])
+  }
+}
+
+// Cuts the picture into 64 by 64 squares, and compares the ink in each with the mark's.
+fn expect_shape(picture: Picture, mark: Mark) {
+  (stencil, frame) = (Stencil(mark.outlines), Frame.snug(mark))
+  (units, pixels) = (frame.side / 64.0, picture.width / 64)
+
+  // The stencil only samples each square, and a browser may draw an edge a third of a pixel off.
+  allowance = 0.05 + 1.0 / F64(3 * pixels)
+  var area = 0.0
+  for row in 0..64 {
+    for column in 0..64 {
+      corner = Vector { x: frame.left + F64(column) * units, y: frame.top + F64(row) * units }
+      ink = opacity(picture, column * pixels, row * pixels, pixels)
+      expect ink.is_near(stencil.share_of(corner, units), allowance)
+      area += ink * units * units
+    }
+  }
+
+  // A frame that cut part of the mark off would lose some of its area.
+  expect (area / F64(differing_pixels(mark.outlines, []))).is_near(1.0, 0.01)
+}
+
+// The average over a square of pixels, from 0 to 1.
+fn opacity(picture: Picture, left: Int, top: Int, side: Int) -> F64 {
+  var total = 0
+  for y in top..top + side {
+    for x in left..left + side { total += picture.at(x, y)[3] }
+  }
+
+  F64(total) / F64(255 * side * side)
 }

@@ -24,6 +24,22 @@ pub fn is_inside(outline: List<Arc>, point: Vector) -> Bool {
   is_inked(edges_by_column([outline])[column_after(point.x)], point.y)
 }
 
+// A shape that's been laid on the grid, to be asked about many places.
+pub type Stencil { columns: List<List<F64>> }
+
+pub fn Stencil.new(outlines: [List<Arc>]) -> Stencil { Stencil { columns: edges_by_column(outlines) } }
+
+// The share of a square that's inked, going by 256 places in it.
+pub fn Stencil.share_of(self, top_left: Vector, side: F64) -> F64 {
+  var inked = 0
+  for i in 0..256 {
+    place = top_left + Vector { x: F64(i % 16) + 0.5, y: F64(i / 16) + 0.5 } * (side / 16.0)
+    if is_inked(@columns[column_after(place.x - 0.5)], place.y) { inked += 1 }
+  }
+
+  F64(inked) / 256.0
+}
+
 fn is_inked(edges: [F64], y: F64) -> Bool { edges.count(edge => edge < y) % 2 == 1 }
 fn column_after(x: F64) -> Int { (x - 0.5).ceil().to_int_clamped() + margin }
 
