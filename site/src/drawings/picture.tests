@@ -1,4 +1,5 @@
-// Reads a PNG file, so that tests can judge its picture. It knows only the kind that a canvas saves.
+// Reads a PNG file, so that tests can judge its picture. It knows only the kind that a canvas
+// saves.
 import gzip
 
 // `pixels` has four bytes for each pixel: red, green, blue and opacity.

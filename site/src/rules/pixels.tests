@@ -27,7 +27,9 @@ pub fn is_inside(outline: List<Arc>, point: Vector) -> Bool {
 // A shape that's been laid on the grid, to be asked about many places.
 pub type Stencil { columns: List<List<F64>> }
 
-pub fn Stencil.new(outlines: [List<Arc>]) -> Stencil { Stencil { columns: edges_by_column(outlines) } }
+pub fn Stencil.new(outlines: [List<Arc>]) -> Stencil {
+  Stencil { columns: edges_by_column(outlines) }
+}
 
 // The share of a square that's inked, going by 256 places in it.
 pub fn Stencil.share_of(self, top_left: Vector, side: F64) -> F64 {

@@ -17,7 +17,12 @@ pub fn scattered_shapes(count: Int) -> List<Shape> {
   for shape in shapes_at_rest() {
     for i in 0..2 * count {
       at = List.filled_by(4, _ => dice.below(2 * farthest + 1) - farthest)
-      shapes.push(Shape { ..shape, pose: [at[0], at[1], at[2]], plumpness: at[3], faces_right: i % 2 == 1 })
+      shapes.push(Shape {
+        ..shape,
+        pose: [at[0], at[1], at[2]],
+        plumpness: at[3],
+        faces_right: i % 2 == 1,
+      })
     }
   }
 

@@ -1,9 +1,11 @@
 import icons { Icon }
+import ../design { Design }
 import ../drawings/construction { Construction }
 import ../drawings/frame { Frame }
 import ../drawings/plan { circles, families }
 import ../drawings/solid { Solid }
 import ../drawings/tracing { Tracing }
+import ../rules/emblem { Emblem }
 import ../studio
 
 const milliseconds_per_arc = 380.0
@@ -18,19 +20,24 @@ pub view Stage() {
 view MarkPanel() {
   <figure class="solid">
     <figcaption>"The mark"</figcaption>
-    <div id="mark">
-      <Solid
-        mark={studio.version.mark}
-        frame={studio.stage}
-        color={studio.chosen.ink.color}
-        label="The {studio.shape.animal.name} mark"
-      />
-      if studio.drawn.pose != studio.shape.pose {
-        <p class="note">"These radii can't quite draw that pose, so it's been eased."</p>
-      }
-    </div>
+    <ChosenMark design={studio.chosen} emblem={studio.drawn} frame={studio.stage}/>
     <TinySizes/>
   </figure>
+}
+
+// No setting is known to need easing, so this takes its emblem, and a test can pass an eased one.
+view ChosenMark(design: Design, emblem: Emblem, frame: Frame) {
+  <div id="mark">
+    <Solid
+      mark={emblem.simplified(design.simplicity).mark}
+      frame={frame}
+      color={design.ink.color}
+      label="The {design.shape.animal.name} mark"
+    />
+    if emblem.pose != design.shape.pose {
+      <p class="note">"These radii can't quite draw that pose, so it's been eased."</p>
+    }
+  </div>
 }
 
 view TinySizes() {

@@ -1,6 +1,10 @@
 import test_tabs { BrowserTab, css, open_tab, wait }
+import ../drawings/paths { outlines_path }
 import ../drawings/reading { corners_in, numbers_in, radii_in, read_outlines }
 import ../geometry/vector { Vector }
+import ../link { link_to }
+import ../rules/emblem { Shape }
+import ../rules/shapes { scattered_shapes }
 import ../steps { shown_path }
 
 with test_tabs
@@ -119,4 +123,27 @@ test "each corner of the mark has a diamond on it" {
   for corner in corners_in(shown_path(tab)) {
     expect diamonds.any(diamond => diamond.distance_to(corner) < 0.02)
   }
+}
+
+test "there's a notice under the mark if any part of the pose was eased, and only then" {
+  emblem = Emblem.of(Shape { pose: [5, 5, 5] })
+  frame = Frame.snug(emblem.full.mark)
+  var asked = Design { shape: Shape { pose: [5, 5, 5] } }
+  expect not ChosenMark.html(asked, emblem, frame).text().contains("been eased.")
+  asked.shape.pose[each(0..3)] = 6
+  expect ChosenMark.html(asked, emblem, frame).text().contains("been eased.")
+}
+
+// The other tests of the rules run as native code, whose sines and cosines may round differently.
+test "the page draws both marks as the rules' tests do, and doesn't ease the pose" {
+  set_time_limit(3m)
+  shape = each(scattered_shapes(1).filter(it => it.most_radii is 4 | 9))
+  emblem = Emblem.of(shape)
+  tab = open_tab("/{link_to(Design { shape, simplicity: 3 })}")
+  expect shown_path(tab) == outlines_path(emblem.simplified(3).mark.outlines)
+  expect tab.count(css("#mark .note")) == 0
+
+  tiny = "path[d='{outlines_path(emblem.tiny.mark.outlines)}']"
+  expect [".sizes", "#tiny-mark", "#sheet"].map(place => tab.count(css("{place} {tiny}")))
+    == [4, 2, 3]
 }
