@@ -118,6 +118,8 @@ pub proof fn corners_are_the_animals(shape: Shape, removed: Int) {
 
   spec version = emblem.simplified(removed)
   points_are_named(version.mark.corners, version.sketch, figure)
+
+  // The tiny mark isn't one of the steps, but the same argument goes for it.
   points_are_named(emblem.tiny.mark.corners, emblem.tiny.sketch, figure)
 }
 

@@ -45,12 +45,6 @@ pub proof fn points_are_named(corners: [Corner], sketch: Sketch, figure: Figure)
   require are_points_of(corners, sketch), sketch.keeps_to(figure)
   claim are_named_by(corners, figure)
 
-  spec points = sketch.rings.flat_map(ring => ring).filter(stop => stop.peg.circle.radius == 0.0)
-  prove every stop in points { has_name(corners, stop.peg.name) }
-  prove every stop in sketch.rings.flat_map(ring => ring) {
-    if stop.peg.circle.radius == 0.0 { has_name(corners, stop.peg.name) }
-  }
-
   prove every ring in sketch.rings {
     every stop in ring {
       if stop.peg.circle.radius == 0.0 { has_name(corners, stop.peg.name) }

@@ -92,5 +92,12 @@ fn gentlest_step(before: Version, radii: [Int]) -> Step? {
   }
 
   (circle, area) = try trials.min_by(trial => trial.1)
+
+  // The proof is much quicker if it settles the choice before it looks at the new version.
+  prove every other in before.sketch.optional_circles() {
+    join(before.sketch.without(other), radii) is some(outlines)
+      and area <= changed_area(before.mark.outlines, outlines)
+  }
+
   Step { circle, area, left: try Version.of(before.sketch.without(circle), radii) }
 }
