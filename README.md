@@ -31,16 +31,23 @@ sliders turn. The files in `site/src/rules/` take it from there.
 6. `simplifying` removes the seven optional circles one by one. A circle takes along the points and
    hollows that only shape it, as the flamingo's raised knee takes its leg.
 
-The tiny mark has no optional circles, and is thickened. It shares the full mark's list of radii.
+The tiny mark has no optional circles, and is thickened by 11, 8, 5 or 2 units, whichever is the
+most that keeps the rules. It shares the full mark's list of radii. An animal is about 900 units
+across.
 
 ## The rules
+
+The proofs cover every setting for which an emblem is made. They stop at the marks' arcs, before
+those are written as SVG.
 
 **The outline is closed, and smooth except at marked points.** It's proved that in every mark, each
 arc ends where the next begins, and hands on its direction unless it ends at a marked point, both to
 within a millionth. That holds because the rule is checked on every call, and a mark can't be made
-any other way. The same check refuses outlines that cut across each other. Working out an arc's
-ends, directions and crossings is only tested, and so is marking just the points that the animal
-names.
+any other way. The same check refuses outlines that cut across each other. It's also proved, at
+every simplicity and in the tiny mark, that each marked point is one that the animal names, and that
+a point that isn't optional, such as the beak, is always marked. Working out an arc's ends,
+directions and crossings is only tested, and so is that the outline really turns at each marked
+point.
 
 **It uses no more distinct radii than the dial allows.** It's proved that the shared list is no
 longer than the dial's number, and that every arc has a radius from that list, at every simplicity
@@ -49,18 +56,40 @@ lettering are a frame for the mark, and aren't counted.
 
 **Simplifying removes first the optional circle that changes the silhouette least.** It's proved
 that each step removes an optional circle, that no other remaining one has a smaller measured
-change, and that the circles which aren't part of it stay where they are. The change is the area
-that's inked before the step or after it, but not both, in the finished mark. Measuring that area is
-only tested, against known shapes and a count of pixels.
+change, that the circles which aren't part of it stay where they are, and that the steps go on until
+none is left. The change is the area that's inked before the step or after it, but not both, in the
+finished mark. Measuring that area is only tested, against known shapes, and against a count of
+pixels for every animal, limit and facing. That there are seven steps is only tested.
 
-That there's an emblem for every setting is tested, and not proved. If the check refuses a pose, the
-page eases it toward rest and says so, and the tests draw every animal, plumpness, limit and facing
-at rest. No setting is known to need that, so easing is tested with a contrived list of radii, and
-no test sees the page's notice.
+**No mark is pinched.** An outline stays 6 units from every other outline, and from any part of
+itself that's at least 160 units away along it. That's checked on every call, and it's proved that
+no mark escapes the check. Measuring the gaps is only tested, against dots along the outlines.
+
+**The marks are of what was chosen.** It's proved that the full mark is what comes of sketching,
+snapping and joining the chosen animal, at the chosen plumpness and pose (unless that's eased, as
+below), and that it's mirrored just when it should face right. What those steps do to the shape is
+only tested: that the sliders move the right parts, that the arcs run along the circles, that holes
+stay inside the body, and that mirroring gives a mirror image.
+
+**The tiny mark is one piece, with no optional circles, and is bolder.** It's proved that it has no
+optional circles, and comes from the same sketch and facing as the full mark, with some thickening.
+That it's one piece is checked on every call. That thickening makes it cover more than the simplest
+full mark is only tested, at the ends of the sliders and at settings between them. A plump fox with
+its tail curled in has little room, and may gain less than 1%.
+
+**There's an emblem for every setting.** This is tested, and not proved. If a check refuses a pose,
+the page eases it toward rest and says so, and the tests draw every animal, plumpness, limit and
+facing at rest. It's proved that easing moves the sliders toward rest together, and stops at the
+first pose that passes. No setting is known to need it: none of 100,000 sampled ones did. So easing
+is tested with a contrived list of radii, and its notice by drawing that one view with an emblem in
+another pose.
 
 Everything that the page shows is only tested. The tests read the SVG paths back, and check that
-they're closed, hold only circular arcs, and have corners just at the marked points. They also cover
-the controls, undo, links, counts and files. A PNG's picture and the printout were checked by eye.
+they're closed, hold only circular arcs, and have corners just at the marked points. They read the
+PNGs' pixels back and compare them with the marks. They check that the print styles show just the
+whole sheet, and that it fits A4 and Letter. They also cover the controls, undo, links, counts and
+files. No test can see the browser's print dialog, so none checks that **Print** opens it, or that
+it turns the paper on its side.
 
 ## Stet's parts
 
