@@ -86,3 +86,11 @@ test "a pose that an awkward list can't draw is eased, and no more than it has t
   expect nearest_drawable(shape, awkward).pose == [-16, -16, -16]
   expect attempt(shape, [-17, -17, -17], awkward) is none
 }
+
+test "a hare loses its eye before a head circle that changes two square units more" {
+  // The eye is a disc of radius 12, which is 452.4 square units. Lines that are ruled a twentieth
+  // of a unit apart give 454.5 for the head.
+  faces_right = each(false, true)
+  hare = Shape { animal: :hare, pose: [19, 8, -6], plumpness: 20, most_radii: 5, faces_right }
+  expect Emblem.of(hare).steps[..2].map(step => step.circle) == ["Eye", "Head"]
+}
