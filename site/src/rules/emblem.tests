@@ -31,7 +31,7 @@ test "counting pixels agrees that each step changes the silhouette least" {
   for i, step in emblem.steps {
     before = emblem.simplified(i)
     changed = differing_pixels(before.mark.outlines, step.left.mark.outlines)
-    expect (step.area - changed).abs() <= 10 + changed / 100
+    expect step.area.is_near(F64(changed), F64(10 + changed / 100))
     for circle in before.sketch.optional_circles() {
       other_way = join(before.sketch.without(circle), emblem.radii) else panic("not joined")
       expect changed <= differing_pixels(before.mark.outlines, other_way)
@@ -51,7 +51,7 @@ test "a plumper animal covers more" {
   for animal in Animal.all {
     areas =
       [-20, 0, 20].map(plumpness => area(Emblem.of(Shape { animal, plumpness }).full.mark.outlines))
-    expect areas[0] * 11 / 10 < areas[1] and areas[1] * 11 / 10 < areas[2]
+    expect areas[0] * 1.1 < areas[1] and areas[1] * 1.1 < areas[2]
   }
 }
 

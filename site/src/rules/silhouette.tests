@@ -7,7 +7,7 @@ import ./shapes { scattered_shapes }
 // A measure may be out by this many square units, which leaves room only for rounding.
 const rounding = 0.001
 
-fn is_about(found: Int, expected: F64) -> Bool { F64(found).is_near(expected, expected * 0.005) }
+fn is_about(found: F64, expected: F64) -> Bool { found.is_near(expected, expected * 0.005) }
 
 test "a hole's area is taken away" {
   expect is_about(area([disc(0.0, 100)]), pi * 10000.0)
@@ -28,7 +28,7 @@ test "filling a hole is as much of a change as making it" {
   pierced = solid + [disc(20.0, 50)]
   expect is_about(changed_area(solid, pierced), pi * 2500.0)
   expect changed_area(pierced, solid) == changed_area(solid, pierced)
-  expect changed_area(pierced, pierced) == 0
+  expect changed_area(pierced, pierced) == 0.0
 }
 
 test "swapping a disc for another changes all but their overlap" (a: u8, b: u8, x: i8, y: i8) {
@@ -36,7 +36,7 @@ test "swapping a disc for another changes all but their overlap" (a: u8, b: u8, 
   moved: List<Arc> = [Arc { ..disc(0.0, other)[0], center }]
   shared = overlap(F64(one), F64(other), center.length())
   expected = pi * F64(one * one + other * other) - 2.0 * shared
-  expect F64(changed_area([disc(0.0, one)], [moved])).is_near(expected, rounding)
+  expect changed_area([disc(0.0, one)], [moved]).is_near(expected, rounding)
 }
 
 // The textbook formula, for discs whose centers are this far apart.
@@ -59,7 +59,7 @@ test "an outline's area is that of its chords' polygon, with what its arcs add o
       (from.x * to.y - from.y * to.x) / 2.0 + segment(F64(arc.radius), arc.sweep)
     })
 
-    expect F64(area([outline])).is_near(expected, rounding)
+    expect area([outline]).is_near(expected, rounding)
   }
 }
 
@@ -73,7 +73,7 @@ test "every change that simplifying weighs is the same however the paper is turn
       before = version.mark.outlines
       after = join(version.sketch.without(circle), emblem.radii) else panic("not joined")
       turned_change = changed_area(turned(before, F64(i + 1)), turned(after, F64(i + 1)))
-      expect F64(changed_area(before, after)).is_near(F64(turned_change), rounding)
+      expect changed_area(before, after).is_near(turned_change, rounding)
     }
   }
 }

@@ -3,14 +3,14 @@ import ./figure { Figure, Role }
 import ./joining { join }
 import ./points { are_named_by, are_points_of, corners, points_are_named }
 import ./mark { Mark }
-import ./silhouette { changed_area }
+import ./silhouette { Area, changed_area }
 import ./sketch { Sketch }
 
 // A mark, with the snapped circles that it was drawn from.
 pub data Version { sketch: Sketch, mark: Mark }
 
 // The removal of a circle, the area of the silhouette that it changed, and what was left.
-pub data Step { circle: Text, area: Int, left: Version }
+pub data Step { circle: Text, area: Area, left: Version }
 
 pub fn Version.of(sketch: Sketch, radii: [Int]) -> Version? {
   claim if result is some(version) { version.is_drawn_from(sketch, radii) }
@@ -85,7 +85,7 @@ pub fn after(full: Version, steps: [Step], count: Int) -> read Version {
 fn gentlest_step(before: Version, radii: [Int]) -> Step? {
   claim if result is some(step) { is_gentlest(before, step, radii) }
 
-  var trials = List<(Text, Int)>()
+  var trials = List<(Text, Area)>()
   for name in before.sketch.optional_circles() {
     outlines = try join(before.sketch.without(name), radii)
     trials.push((name, changed_area(before.mark.outlines, outlines)))

@@ -18,7 +18,7 @@ test "the smallest change goes first, whether it's a hole or an island" {
   ]
   steps = steps_for(Sketch.of(Figure { rings }) else panic("no sketch"), [5, 20, 40, 60, 200])
   expect steps.map(step => step.circle) == ["Small hole", "Island", "Large hole"]
-  expect steps.map(step => step.area / 100) == [12, 50, 113]
+  expect steps.map(step => step.area.round()) == [1257.0, 5027.0, 11310.0]
 
   // The crumb is the smallest of all, but it isn't optional.
   expect steps[2].left.sketch.stops().map(stop => stop.peg.name) == ["Plate", "Crumb"]
@@ -32,5 +32,5 @@ test "circles of one size go in the order of what they do to the silhouette" {
 
   expect (pip.circle, first.circle) == ("Pip", "Upper waist")
   expect changed < differing_pixels(pip.left.mark.outlines, other_way)
-  expect (first.area - changed).abs() <= 10
+  expect first.area.is_near(F64(changed), 10.0)
 }

@@ -33,7 +33,7 @@ pub view Ladder() {
           </svg>
           if studio.drawn.steps.get(removed - 1) is some(step) {
             <span>"− {step.circle}"</span>
-            <small>"{(100.0 * F64(step.area) / F64(@whole)).to_fixed(1)}%"</small>
+            <small>"{(100.0 * step.area / @whole).to_fixed(1)}%"</small>
           } else {
             <span>"Every circle"</span>
           }
