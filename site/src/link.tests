@@ -58,3 +58,15 @@ test "a name that's typed and then erased doesn't linger in the address" {
   wait(1s)
   expect tab.address().ends_with("club=")
 }
+
+test "a name that was typed without a pause outlasts a reload" {
+  tab = open_tab("/")
+  tab.focus("Name")
+  for letter in "waders".chars {
+    tab.press("{letter}")
+    wait(200ms)
+  }
+
+  tab.reload()
+  expect tab.value("Name") == "waders"
+}
