@@ -1,4 +1,4 @@
-import test_tabs { css, open_tab, wait }
+import test_tabs { BrowserTab, css, open_blank_tab, open_tab, wait }
 import ./steps { path_for, shown_path }
 
 with test_tabs
@@ -69,4 +69,54 @@ test "a name that was typed without a pause outlasts a reload" {
 
   tab.reload()
   expect tab.value("Name") == "waders"
+}
+
+type Move =
+  | choose(Animal)
+  | pose(Setting)
+  | plump(Setting)
+  | simplify(Simplicity)
+  | limit(RadiusLimit)
+  | color(Ink)
+  | name(u8)
+  | turn
+  | surprise
+  | reset
+  | undo
+  | redo
+
+fn make(tab: BrowserTab, move: Move) {
+  match move {
+    :choose(animal) => tab.click(animal.label)
+    :pose(setting) => tab.type(tab.texts(css(".slider span"))[0], "{setting}")
+    :plump(setting) => tab.type("Plumpness", "{setting}")
+    :simplify(removed) => tab.type("Simplicity", "{removed}")
+    :limit(most) => tab.type("Radii", "{most}")
+    :color(ink) => tab.click(ink.label)
+    :name(number) => tab.type("Name", "Troop #{number}")
+    :turn => tab.click("Face right")
+    :surprise => tab.click("Surprise me")
+    :reset => tab.click("Reset")
+    :undo => if tab.is_enabled("Undo") { tab.click("Undo") }
+    :redo => if tab.is_enabled("Redo") { tab.click("Redo") }
+  }
+}
+
+test "the address opens the very same design at every moment" (moves: [Move; 4]) {
+  set_time_limit(3m)
+  (tab, other) = (open_tab("/"), open_blank_tab(browser: "other"))
+  for move in moves {
+    make(tab, move)
+    other.visit(tab.address())
+    expect design_shown(other) == design_shown(tab)
+  }
+}
+
+fn design_shown(tab: BrowserTab) -> (List<Text>, Text, Text?, Text) {
+  (
+    tab.texts(css(".reading")),
+    tab.value("Name"),
+    tab.attribute(css("#mark path"), "fill"),
+    shown_path(tab),
+  )
 }
