@@ -71,45 +71,30 @@ test "a name that was typed without a pause outlasts a reload" {
   expect tab.value("Name") == "waders"
 }
 
-type Move =
-  | choose(Animal)
-  | pose(Setting)
-  | plump(Setting)
-  | simplify(Simplicity)
-  | limit(RadiusLimit)
-  | color(Ink)
-  | name(u8)
-  | turn
-  | surprise
-  | reset
-  | undo
-  | redo
+test "the address opens the very same design after each use of any control" {
+  set_time_limit(3m)
+  (tab, other) = (open_tab("/"), open_blank_tab(browser: "other"))
+  fields = [
+    ("Neck", "-20"), ("Head", "7"), ("Leg", "20"), ("Plumpness", "-3"), ("Simplicity", "7"),
+    ("Radii", "4"), ("Name", "Troop #9 & co."),
+  ]
+  for (field, text) in fields {
+    tab.type(field, text)
+    expect_same_design(tab, other)
+  }
 
-fn make(tab: BrowserTab, move: Move) {
-  match move {
-    :choose(animal) => tab.click(animal.label)
-    :pose(setting) => tab.type(tab.texts(css(".slider span"))[0], "{setting}")
-    :plump(setting) => tab.type("Plumpness", "{setting}")
-    :simplify(removed) => tab.type("Simplicity", "{removed}")
-    :limit(most) => tab.type("Radii", "{most}")
-    :color(ink) => tab.click(ink.label)
-    :name(number) => tab.type("Name", "Troop #{number}")
-    :turn => tab.click("Face right")
-    :surprise => tab.click("Surprise me")
-    :reset => tab.click("Reset")
-    :undo => if tab.is_enabled("Undo") { tab.click("Undo") }
-    :redo => if tab.is_enabled("Redo") { tab.click("Redo") }
+  for button in [
+    "Face right", "Plum", "Hare", "Every circle", "Surprise me", "Reset", "Undo", "Redo",
+  ] {
+    tab.click(button)
+    expect_same_design(tab, other)
   }
 }
 
-test "the address opens the very same design at every moment" (moves: [Move; 4]) {
-  set_time_limit(3m)
-  (tab, other) = (open_tab("/"), open_blank_tab(browser: "other"))
-  for move in moves {
-    make(tab, move)
-    other.visit(tab.address())
-    expect design_shown(other) == design_shown(tab)
-  }
+// Opens the tab's address in the other one, with no wait.
+fn expect_same_design(tab: BrowserTab, other: BrowserTab) {
+  other.visit(tab.address())
+  expect design_shown(other) == design_shown(tab)
 }
 
 fn design_shown(tab: BrowserTab) -> (List<Text>, Text, Text?, Text) {

@@ -24,15 +24,13 @@ pub live version = @drawn.simplified(@chosen.simplicity)
 // Framing the full mark keeps the picture still while it's simplified.
 pub live stage = Frame.around(@drawn.full.mark.arcs(), 0.135)
 
-// Browsers limit how often a page may change its address, so this waits for a pause.
+// The address is the only place where a design is kept, so this doesn't wait for a pause. The
+// router keeps within a browser's limit on changes by itself.
 task follow_with_address {
   restart on @chosen
 
-  await sleep(300ms)
-  update_address()
+  router.replace(link_to(@chosen))
 }
-
-pub fn update_address() { router.replace(link_to(@chosen)) }
 
 // Shows part of a change. Call `settle` when it's over.
 pub fn preview(adjust: fn(edit Design)) {

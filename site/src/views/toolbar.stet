@@ -1,6 +1,7 @@
 import browser
 import icons { Icon }
 import widgets/toasts
+import ../link { link_to }
 import ../studio
 
 pub view Toolbar() {
@@ -39,8 +40,9 @@ pub view Toolbar() {
 action copy_link() {
   skip if running
 
-  studio.update_address()
-  if await Clipboard.write(window.location.href) {
+  // After a long drag, the address can be a moment behind.
+  link = "{window.origin}{window.location.pathname}{link_to(studio.chosen)}"
+  if await Clipboard.write(link) {
     toasts.show("The link is copied.", kind: :success)
   } else {
     toasts.show("This browser wouldn't copy it. The link is in the address bar.", kind: :warning)
