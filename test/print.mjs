@@ -1,0 +1,24 @@
+#!/usr/bin/env node
+// Print starts the browser's printing, and the printout is one page, on its side.
+import assert from "node:assert/strict";
+import { withTab } from "./support/chromium.mjs";
+
+const inches = { A4: [8.27, 11.69], Letter: [8.5, 11] };
+
+await withTab("/?animal=hare&radii=9", async (tab) => {
+  for (const [paper, [paperWidth, paperHeight]] of Object.entries(inches)) {
+    const settings = { paperWidth, paperHeight, preferCSSPageSize: true };
+    const pdf = atob((await tab.send("Page.printToPDF", settings)).data);
+    const pages = [...pdf.matchAll(/\/MediaBox \[0 0 ([\d.]+) ([\d.]+)\]/g)];
+    assert.equal(pages.length, 1, `pages of ${paper}`);
+    assert.ok(Number(pages[0][1]) > Number(pages[0][2]), `${paper} is upright`);
+  }
+
+  // This comes last, since nothing closes the dialog.
+  const hasStarted = await tab.run(() => new Promise((resolve) => {
+    addEventListener("beforeprint", () => resolve(true));
+    setTimeout(() => resolve(false), 30_000);
+    document.querySelector("[aria-label='Print the sheet']").click();
+  }));
+  assert.ok(hasStarted, "Print did nothing");
+});
