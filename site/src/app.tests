@@ -65,3 +65,11 @@ test "clicking and typing at random never stops the page" {
   set_time_limit(3m)
   open_tab("/").run_random_steps(60)
 }
+
+test "on an upright screen, going back to a slider doesn't leave it under the mark" {
+  tab = open_tab("/")
+  tab.resize(800, 1000)
+  tab.focus("Download the sheet as SVG")
+  while not tab.is_focused("Plumpness") { tab.press("shift+tab") }
+  expect not tab.bounding_box("Plumpness").overlaps(tab.bounding_box(css(".stage")))
+}
