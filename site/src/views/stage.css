@@ -27,7 +27,7 @@ figcaption {
   color: color-mix(in srgb, var(--ink) 60%, black);
 }
 
-.drawing { background: #15202f; color: #b4bfcf; }
+.drawing { --ring: #f3efe6; background: #15202f; color: #b4bfcf; }
 
 .note {
   position: absolute;
@@ -113,4 +113,7 @@ figcaption {
 /* On an upright phone, the mark stays in view while the sliders scroll under it. */
 @media screen and (width <= 54rem) and (orientation: portrait) {
   .stage { position: sticky; top: 0.4rem; z-index: 1; box-shadow: 0 0 0 0.4rem var(--paper); }
+
+  /* The keyboard's focus has to stop below it. It's half the page's width high, plus its strip. */
+  :global(aside :is(button, input)) { scroll-margin-top: calc(50vw + 7rem); }
 }

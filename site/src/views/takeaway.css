@@ -7,6 +7,9 @@
 /* In their usual corner, the zoom buttons would cover the sheet's key. */
 .sheet :global(:has(> button)) { inset-inline: 3.5% auto; bottom: 5%; }
 
+/* A dimmed zoom button dims its focus ring too, so that has to start dark. */
+.sheet :global(button) { --ring: black; }
+
 .offers {
   display: grid;
   grid-template-columns: repeat(auto-fit, minmax(14rem, 1fr));
