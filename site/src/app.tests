@@ -1,4 +1,4 @@
-import test_tabs { css, open_tab }
+import test_tabs { css, open_tab, role, wait }
 import ./drawings/reading { radii_in, read_outlines }
 import ./rules/emblem { Shape }
 import ./steps { path_for, shown_path }
@@ -72,4 +72,11 @@ test "on an upright screen, going back to a slider doesn't leave it under the ma
   tab.focus("Download the sheet as SVG")
   while not tab.is_focused("Plumpness") { tab.press("shift+tab") }
   expect not tab.bounding_box("Plumpness").overlaps(tab.bounding_box(css(".stage")))
+}
+
+test "the keyboard can find out a color's name" {
+  tab = open_tab("/")
+  tab.press_in("Name", "tab")
+  wait(1s)
+  expect tab.is_focused("Coral") and tab.texts(role(:tooltip)) == ["Coral"]
 }
