@@ -80,3 +80,7 @@ test "the keyboard can find out a color's name" {
   wait(1s)
   expect tab.is_focused("Coral") and tab.texts(role(:tooltip)) == ["Coral"]
 }
+
+test "nothing is said only in a title attribute, which just a mouse can show" {
+  expect open_tab("/").count(css("body [title]")) == 0
+}
