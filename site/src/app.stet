@@ -1,4 +1,5 @@
 import widgets/toasts
+import widgets/tooltips
 import ./studio
 import ./views/controls { Controls }
 import ./views/ladder { Ladder }
@@ -21,5 +22,6 @@ view Page() {
       <Takeaway/>
     </main>
     <toasts.ToastList/>
+    <tooltips.Tooltips/>
   </div>
 }

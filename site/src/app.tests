@@ -78,7 +78,7 @@ test "the keyboard can find out a color's name" {
   tab = open_tab("/")
   tab.press_in("Name", "tab")
   wait(1s)
-  expect tab.is_focused("Coral") and tab.texts(role(:tooltip)) == ["Coral"]
+  expect tab.is_focused(role(:button, "Coral")) and tab.texts(role(:tooltip)) == ["Coral"]
 }
 
 test "nothing is said only in a title attribute, which just a mouse can show" {

@@ -74,7 +74,7 @@ pub view Controls() {
           <button
             class="plain"
             aria-label={ink.label}
-            title={ink.label}
+            data-tip={ink.label}
             aria-pressed={studio.chosen.ink == ink}
             style.color={ink.color}
             on.click={studio.change(it => it.ink = ink)}

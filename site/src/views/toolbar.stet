@@ -9,7 +9,7 @@ pub view Toolbar() {
     <button
       class="ghost icon"
       aria-label="Undo"
-      title="Undo"
+      data-tip="Undo"
       disabled={not studio.can_undo}
       on.click={studio.step_back()}
     >
@@ -18,7 +18,7 @@ pub view Toolbar() {
     <button
       class="ghost icon"
       aria-label="Redo"
-      title="Redo"
+      data-tip="Redo"
       disabled={not studio.can_redo}
       on.click={studio.step_forward()}
     >
