@@ -1,4 +1,4 @@
-import test_tabs { css, open_tab }
+import test_tabs { BrowserTab, css, open_tab }
 import ../steps { shown_path }
 
 with test_tabs
@@ -33,3 +33,14 @@ test "the list of centers says where the circles are drawn" {
 }
 
 expect grid_lines(-150.0, 470.0) == [-100, 0, 100, 200]
+
+// Whether every line of the title stays between the ends of the rules under it.
+fn title_fits(tab: BrowserTab) -> Bool {
+  column = tab.bounding_boxes(css(".sheet path[d^='M0 0H']"))[0]
+  tab.bounding_boxes(css(".sheet .title"))
+    .all(line => line.x + line.width <= column.x + column.width + 1.0)
+}
+
+test "a name with emoji stays on the sheet" {
+  expect title_fits(open_tab("/?club=Go{"%F0%9F%A6%A9".repeat(10)}"))
+}
