@@ -44,3 +44,15 @@ fn title_fits(tab: BrowserTab) -> Bool {
 test "a name with emoji stays on the sheet" {
   expect title_fits(open_tab("/?club=Go{"%F0%9F%A6%A9".repeat(10)}"))
 }
+
+test "a name of wide characters stays on the sheet, whatever their kind and number" {
+  set_time_limit(3m)
+  tab = open_tab("/")
+  for letter in "WQmb0@ŒШΩ…Ⅷ⌨☏⚽⟵⭐𝓜𝖂🀰🐳🦊🩰".chars {
+    for name in ["{letter}".repeat(12), "A {"{letter}".repeat(18)}"] {
+      tab.type("Name", "")
+      tab.paste("Name", name)
+      expect (tab.value("Name"), title_fits(tab)) == (name, true)
+    }
+  }
+}
