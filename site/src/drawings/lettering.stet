@@ -22,6 +22,8 @@ fn width_in_ems(letter: Char) -> F64 {
     'A'..='Z' | '&' => 0.8
     ' ' | 'i' | 'j' | 'l' | 't' => 0.35
     '!'..='~' => 0.6
+    // These are symbols, emoji and ornamental alphabets.
+    '\u{2100}'..='\u{2bff}' | '\u{1d400}'..='\u{1faff}' => 1.55
     else => 1.0
   }
 }
