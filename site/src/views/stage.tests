@@ -147,3 +147,9 @@ test "the page draws both marks as the rules' tests do, and doesn't ease the pos
   expect [".sizes", "#tiny-mark", "#sheet"].map(place => tab.count(css("{place} {tiny}")))
     == [4, 2, 3]
 }
+
+test "the button in the construction's corner doesn't cover the name of a fox's ear" {
+  tab = open_tab("/?animal=fox&a=-18&b=-20&c=8&plump=-20&radii=7&facing=right")
+  ear = tab.bounding_box(css("#construction text", text: "Far ear"))
+  expect not ear.overlaps(tab.bounding_box("Watch it drawn"))
+}
