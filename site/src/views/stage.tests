@@ -4,7 +4,7 @@ import ../drawings/reading { corners_in, numbers_in, radii_in, read_outlines }
 import ../geometry/vector { Vector }
 import ../link { link_to }
 import ../rules/emblem { Shape }
-import ../rules/shapes { scattered_shapes }
+import ../rules/shapes { extreme_shapes, scattered_shapes }
 import ../steps { shown_path }
 
 with test_tabs
@@ -152,4 +152,24 @@ test "the button in the construction's corner doesn't cover the name of a fox's 
   tab = open_tab("/?animal=fox&a=-18&b=-20&c=8&plump=-20&radii=7&facing=right")
   ear = tab.bounding_box(css("#construction text", text: "Far ear"))
   expect not ear.overlaps(tab.bounding_box("Watch it drawn"))
+}
+
+test "nothing is laid over the names of the points, for any animal or width" {
+  set_time_limit(5m)
+  shape = each(
+    extreme_shapes()
+      .filter(it => it.most_radii == 6 and it.plumpness < 0 and it.pose[0] == -it.pose[1])
+  )
+  tab = open_tab("/{link_to(Design { shape })}")
+  for _ in ["left", "right"] {
+    for width in [390, 700, 1000, 1280] {
+      tab.resize(width, 800)
+      covers = tab.bounding_boxes(css(".drawing :is(figcaption, button, .note)"))
+      for name in tab.bounding_boxes(css("#construction text")) {
+        expect not covers.any(cover => cover.overlaps(name))
+      }
+    }
+
+    tab.click("Face right")
+  }
 }
