@@ -11,6 +11,7 @@ figure {
 }
 
 figure > div { position: relative; }
+#mark { display: grid; align-content: center; }
 
 figcaption {
   position: absolute;
@@ -29,13 +30,13 @@ figcaption {
 
 .drawing { --ring: #f3efe6; background: #15202f; color: #b4bfcf; }
 
-.note {
-  position: absolute;
-  inset: auto 0.5rem 0.4rem;
-  margin: 0;
-  font-size: 0.75rem;
-  text-align: center;
-}
+/* The button and the counts have rows of their own, which reach only into the drawing's margin. */
+#construction { display: grid; overflow: hidden; }
+#construction > svg { margin-block: -4%; overflow: visible; }
+#construction .note { overflow: hidden; text-overflow: ellipsis; white-space: nowrap; }
+
+.note { margin: 0 0.5rem 0.4rem; font-size: 0.75rem; text-align: center; }
+#mark .note { position: absolute; inset: auto 0 0; }
 
 .strip {
   display: flex;
@@ -78,12 +79,14 @@ figcaption {
 }
 
 .watch {
-  position: absolute;
-  inset: 0.55rem 0.6rem auto auto;
+  z-index: 1;
+  grid-row: 1;
+  justify-self: end;
   display: flex;
   gap: 0.35rem;
   align-items: center;
   width: auto;
+  margin: 0.55rem 0.6rem 0;
   padding: 0.25rem 0.6rem;
   border-radius: 8px;
   background: #263447;
@@ -106,7 +109,7 @@ figcaption {
   .strip { flex-wrap: wrap; align-content: center; padding-inline: 0.3rem; }
   .radii { gap: 0; }
   .radii button { flex-basis: 20%; min-height: 0; }
-  .watch { inset: 0.2rem 0.2rem auto auto; gap: 0; min-height: 0; padding: 0.35rem; font-size: 0; }
+  .watch { margin: 0.2rem 0.2rem 0; gap: 0; min-height: 0; padding: 0.35rem; font-size: 0; }
   .watch :global(svg) { width: 1rem; height: 1rem; }
 }
 
@@ -114,6 +117,6 @@ figcaption {
 @media screen and (width <= 54rem) and (orientation: portrait) {
   .stage { position: sticky; top: 0.4rem; z-index: 1; box-shadow: 0 0 0 0.4rem var(--paper); }
 
-  /* The keyboard's focus has to stop below it. It's half the page's width high, plus its strip. */
-  :global(aside :is(button, input)) { scroll-margin-top: calc(50vw + 7rem); }
+  /* The keyboard's focus has to stop below it. It's half the page's width high, plus its rows. */
+  :global(aside :is(button, input)) { scroll-margin-top: calc(50vw + 9rem); }
 }
