@@ -18,8 +18,12 @@ export async function withTab(address, use) {
   const chromium = spawn(
     process.env.CHROME ?? process.env.CHROME_PATH ?? "chromium",
     ["--headless", "--no-sandbox", "--remote-debugging-pipe", `--user-data-dir=${profile}`],
-    { stdio: ["ignore", "ignore", "ignore", "pipe", "pipe"], timeout: timeLimit },
+    { stdio: ["ignore", "ignore", "pipe", "pipe", "pipe"], timeout: timeLimit },
   );
+
+  // Chromium's helpers outlive it for a moment, and write to the profile. They share its stderr, so
+  // this waits for them too.
+  chromium.stderr.resume();
   const closed = once(chromium, "close");
   const command = connect(chromium, closed);
 
@@ -42,7 +46,7 @@ export async function withTab(address, use) {
     chromium.kill();
     await closed;
     server.close();
-    rmSync(profile, { recursive: true, maxRetries: 10 });
+    rmSync(profile, { recursive: true });
   }
 }
 
