@@ -70,6 +70,9 @@ main > *, .workbench > * { grid-column: 2; }
   .toolbar button { padding-inline: 0.4rem; }
 }
 
+/* A high-contrast theme would blank the colors, and put the drawings on the wrong ground. */
+.stage, .sample, .inks button { forced-color-adjust: none; }
+
 /* A printout is the construction sheet alone. */
 @page { size: landscape; margin: 8mm; }
 

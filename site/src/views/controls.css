@@ -53,4 +53,4 @@ legend {
 .inks button[aria-pressed="true"] { box-shadow: 0 0 0 2px var(--paper), 0 0 0 4px currentColor; }
 
 /* This ring goes outside the one that marks the chosen color. */
-.inks button:focus-visible { outline-color: var(--foreground); outline-offset: 5px; }
+.inks button:focus-visible { outline-color: CanvasText; outline-offset: 5px; }
