@@ -3,7 +3,7 @@ import ../animals/animal { Animal, Pose, Setting, farthest }
 import ./figure { Figure, Role }
 import ./points { are_named_by, are_points_of, points_are_named }
 import ./radii { choose_radii }
-import ./simplifying { Step, Version, after, are_gentlest, simplify, steps_show }
+import ./simplifying { Step, Version, after, are_gentlest, is_gentlest, simplify, steps_show }
 import ./sketch { Sketch }
 import ./snapping { snap }
 
@@ -104,6 +104,17 @@ pub proof fn dial_is_obeyed(shape: Shape, removed: Int) {
   claim every outline in Emblem.of(shape).tiny.mark.outlines {
     every arc in outline { Emblem.of(shape).radii.has(arc.radius) }
   }
+}
+
+// The slider starts at the full mark, and each notch takes the gentlest step from the one before.
+pub proof fn each_notch_is_gentlest(shape: Shape, removed: Int) {
+  spec emblem = Emblem.of(shape)
+
+  require 0 <= removed < emblem.steps.size
+
+  claim identical(emblem.simplified(0), emblem.full)
+  claim is_gentlest(emblem.simplified(removed), emblem.steps[removed], emblem.radii)
+  claim identical(emblem.simplified(removed + 1), emblem.steps[removed].left)
 }
 
 // No joint is let off being smooth unless the animal has a point there, and no beak is ever lost.

@@ -96,9 +96,18 @@ fn is_tangled(outlines: [List<Arc>], corners: [Corner]) -> Bool {
   false
 }
 
-fn meets(arc: Arc, next: Arc) -> Bool { arc.point(1.0).distance_to(next.point(0.0)) <= tolerance }
+// The mark's claims call these three, so each has to say for itself how near is near enough.
+fn meets(arc: Arc, next: Arc) -> Bool {
+  claim if result { arc.point(1.0).distance_to(next.point(0.0)) <= 0.000001 }
+
+  arc.point(1.0).distance_to(next.point(0.0)) <= tolerance
+}
 
 fn flows_into(arc: Arc, next: Arc) -> Bool {
+  claim if result {
+    arc.direction(1.0).distance_to(next.direction(0.0)) <= 0.000001
+  }
+
   arc.direction(1.0).distance_to(next.direction(0.0)) <= tolerance
 }
 
