@@ -9,16 +9,19 @@ test "a pose is drawn as asked, with no pinch, and with its eye and other holes 
   set_time_limit(5m)
   shape = each(extreme_shapes() + scattered_shapes(5))
   emblem = Emblem.of(shape)
-  outlines = emblem.full.mark.outlines
   expect emblem.pose == shape.pose and emblem.steps.size == 7
-  expect is_inside(outlines[0], outlines[outlines.size - 1][0].center)
-  for i in 1..outlines.size {
-    is_spout = emblem.full.sketch.rings[i][0].peg.name is "Spout" | "Spray"
-    expect is_inside(outlines[0], outlines[i][0].point(0.0)) != is_spout
-  }
+  full = emblem.full.mark.outlines
+  expect is_inside(full[0], full[full.size - 1][0].center)
 
+  // Simplifying can shrink a head before it removes the eye.
   for removed in 0..=7 {
-    expect narrowest_gap(emblem.simplified(removed).mark.outlines) >= 6.0
+    version = emblem.simplified(removed)
+    outlines = version.mark.outlines
+    expect narrowest_gap(outlines) >= 6.0
+    for i in 1..outlines.size {
+      is_spout = version.sketch.rings[i][0].peg.name is "Spout" | "Spray"
+      expect is_inside(outlines[0], outlines[i][0].point(0.0)) != is_spout
+    }
   }
 
   expect narrowest_gap(emblem.tiny.mark.outlines) >= 6.0
