@@ -61,9 +61,10 @@ function newlyFocused() {
   visited.add(control);
 
   const { x, y, width, height } = control.getBoundingClientRect();
+  const corner = { x: x + scrollX - 8, y: y + scrollY - 8 };
   return {
     name: control.ariaLabel ?? control.closest("label, button").textContent,
-    clip: { x: x + scrollX - 8, y: y + scrollY - 8, width: width + 16, height: height + 16, scale: 1 },
+    clip: { ...corner, width: width + 16, height: height + 16, scale: 1 },
   };
 }
 
