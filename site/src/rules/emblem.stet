@@ -154,8 +154,8 @@ fn attempt(shape: Shape, pose: Pose, radii: [Int]) -> Emblem? {
   Emblem { pose, radii, full, steps, tiny: try tiny_version(shape, sketch, radii) }
 }
 
-// This has no optional circles, and is as much bolder as it can be without a pinch, so that a
-// leg still shows when it's less than a pixel wide.
+// This has no optional circles, and is as much bolder as it can be without a pinch. A part that's
+// one circle wide, like a flamingo's shank, grows only if a larger radius is near on the list.
 fn tiny_version(shape: Shape, sketch: Sketch, radii: [Int]) -> Version? {
   require not radii.has(0)
   claim if result is some(version) { is_tiny(version, sketch, shape, radii) }
