@@ -86,7 +86,14 @@ fn gentlest_step(before: Version, radii: [Int]) -> Step? {
   claim if result is some(step) { is_gentlest(before, step, radii) }
 
   var trials = List<(Text, Area)>()
-  for name in before.sketch.optional_circles() {
+  names = before.sketch.optional_circles()
+  for i, name in names {
+    invariant trials.size == i and every j in 0..i {
+      trials[j].0 == names[j]
+        and join(before.sketch.without(names[j]), radii) is some(tried)
+        and identical(trials[j].1, changed_area(before.mark.outlines, tried))
+    }
+
     outlines = try join(before.sketch.without(name), radii)
     trials.push((name, changed_area(before.mark.outlines, outlines)))
   }
@@ -94,6 +101,7 @@ fn gentlest_step(before: Version, radii: [Int]) -> Step? {
   (circle, area) = try trials.min_by(trial => trial.1)
 
   // The proof is much quicker if it settles the choice before it looks at the new version.
+  prove every j in 0..names.size { area <= trials[j].1 }
   prove every other in before.sketch.optional_circles() {
     join(before.sketch.without(other), radii) is some(outlines)
       and area <= changed_area(before.mark.outlines, outlines)
