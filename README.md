@@ -18,24 +18,6 @@ commands need Node 22.15 or later, and some tests need Chromium.
     stet test --thorough --scripts  # runs the tests
     stet release                    # writes the site to site/dist
 
-## Questions for the owner
-
-The spec doesn't settle these.
-
-- **Should the tiny mark be bolder everywhere?** It covers more than the simplest full mark, but
-  not in every place. The flamingo's leg is only 12 to 23 units wide at its thinnest, which is under
-  half a pixel at 16 pixels. At 6 radii and 35% to 45% lean, it's a quarter thinner there than the
-  full-size leg. A bolder leg needs a radius that isn't on the shared list. A plump fox with its
-  tail curled in gains less than 1%, unless its tail may merge with its back.
-- **Is a 6-unit gap enough, and may tips be finer?** That's 0.3 mm on a 5 cm patch, and gaps of 7
-  occur. The rule lets off the last 80 units of a tip, so a whale's smile and a hare's crescent can
-  taper at only 5 or 6 degrees. For stitching or cutting, the animals would need redrawing.
-- **May one step remove several circles?** The flamingo's raised knee takes its whole leg, and the
-  whale's flipper and the hare's scut take the hollows beside them. The alternative is more steps,
-  with half a leg at some of them.
-- **Should a design outlast its tab?** It's kept only in the address, so the site's bare address
-  starts afresh. The alternative is to keep the last design in the browser too.
-
 ## How it draws
 
 An animal (`site/src/animals/`) is a ring of circles and marked points, hung on bones that the
@@ -72,18 +54,21 @@ longer than the dial's number, and that every arc has a radius from that list, a
 and in the tiny mark. The second part is checked on every call. The badge's rings, dots and
 lettering are a frame for the mark, and aren't counted.
 
-**Simplifying removes first the optional circle that changes the silhouette least.** It's proved
-that each step removes an optional circle, that no other remaining one has a smaller measured
-change, that the circles which aren't part of it stay where they are, and that the steps go on until
-none is left. It's also proved that each degree of simplicity is one such step from the one before.
+**Simplifying removes first the optional circle that changes the silhouette least.** One step may
+remove an optional circle together with the circles and points that only shape it, and their change
+counts as that step's. It's proved that each step removes an optional circle, that no other
+remaining one has a smaller measured change, that the circles which aren't part of it stay where
+they are, and that the steps go on until none is left. It's also proved that each degree of
+simplicity is one such step from the one before.
 The change is the area that's inked before the step or after it, but not both, in the finished mark.
 Measuring that area is only tested: to a thousandth of a square unit against formulas and with the
 paper turned, and against a count of pixels, for every animal, limit and facing. That there are
 seven steps is only tested.
 
 **No mark is pinched.** An outline stays 6 units from every other outline, and from any part of
-itself that's at least 160 units away along it. That's checked on every call, and it's proved that
-no mark escapes the check. Measuring the gaps is only tested, against dots along the outlines.
+itself that's at least 160 units away along it. That gap is enough, and a tip may be finer. The rule
+is checked on every call, and it's proved that no mark escapes the check. Measuring the gaps is only
+tested, against dots along the outlines.
 
 **The marks are of what was chosen.** It's proved that the full mark is what comes of sketching,
 snapping and joining the chosen animal, at the chosen plumpness and pose (unless that's eased, as
@@ -91,10 +76,11 @@ below), and that it's mirrored just when it should face right. What those steps 
 only tested: that the sliders move the right parts, that the arcs run along the circles, that holes
 stay inside the body at every simplicity, and that mirroring gives a mirror image.
 
-**The tiny mark is one piece, with no optional circles, and is bolder overall.** It's proved that it
-has no optional circles, and comes from the same sketch and facing as the full mark, with some
-thickening. That it's one piece is checked on every call. That thickening makes it cover more than
-the simplest full mark is only tested, at the ends of the sliders and at settings between them.
+**The tiny mark is one piece, with no optional circles, and is bolder overall.** It needn't be
+bolder in every place, and the fox's tail stays apart from its back. It's proved that it has no
+optional circles, and comes from the same sketch and facing as the full mark, with some thickening.
+That it's one piece is checked on every call. That thickening makes it cover more than the simplest
+full mark is only tested, at the ends of the sliders and at settings between them.
 
 **There's an emblem for every setting.** This is tested, and not proved. If a check refuses a pose,
 the page eases it toward rest and says so, and the tests draw every animal, plumpness, limit and
@@ -102,6 +88,8 @@ facing at rest. It's proved that easing moves the sliders toward rest together, 
 first pose that passes. No setting is known to need it: none of 480,000 sampled ones did. So easing
 is tested with a contrived list of radii, and its notice by drawing that one view with an emblem in
 another pose.
+
+**A design is kept in its address alone.** The bare address starts afresh. This is only tested.
 
 Everything that the page shows is only tested. The tests read the SVG paths back, and check that
 they're closed, hold only circular arcs, and have corners just at the marked points. They read the

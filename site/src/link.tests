@@ -105,3 +105,12 @@ fn design_shown(tab: BrowserTab) -> (List<Text>, Text, Text?, Text) {
     shown_path(tab),
   )
 }
+
+test "the bare address starts afresh, whatever was designed before" {
+  tab = open_tab(whale_link)
+  tab.click("Fox")
+  wait(1s)
+  tab.close()
+  fresh = open_tab("/")
+  expect shown_path(fresh) == path_for(Shape {}) and fresh.value("Name") == ""
+}
