@@ -1,5 +1,7 @@
 // An outline can keep every rule and still be a poor animal. These tests look for that at the ends
 // of the sliders, where it's likeliest, and here and there between them.
+import crc
+import ../drawings/paths { outlines_path }
 import ../rules/dots { narrowest_gap }
 import ../rules/emblem { Emblem, Shape }
 import ../rules/pixels { is_inside }
@@ -62,4 +64,33 @@ test "each slider moves some peg by a good way" {
   (rest, posed) = (animal.figure([0, 0, 0], 0).rings[0], animal.figure(pose, 0).rings[0])
   moves = List.filled_by(rest.size, i => rest[i].circle.center.distance_to(posed[i].circle.center))
   expect moves.any(distance => distance > 30.0)
+}
+
+// A checksum of every path of each emblem, from the full mark to the tiny one.
+fn fingerprint(shapes: [Shape]) -> u32 {
+  var sum: u32 = 0
+  for shape in shapes {
+    emblem = Emblem.of(shape)
+    for version in [emblem.full] + emblem.steps.map(step => step.left) + [emblem.tiny] {
+      sum = crc.crc32(sum, outlines_path(version.mark.outlines))
+    }
+  }
+
+  sum
+}
+
+// A club's saved link has to go on giving its emblem. Change a number here only to redraw an
+// animal.
+test "the fox, the whale and the hare are drawn as they always were" {
+  set_time_limit(2m)
+  (animal, expected) = each((Animal.fox, 735750451), (:whale, 3371906359), (:hare, 473382392))
+  shapes = (extreme_shapes() + scattered_shapes(2)).filter(shape => shape.animal == animal)
+  expect Int(fingerprint(shapes)) == expected
+}
+
+test "a hare whose first steps are nearly tied keeps its steps and its paths" {
+  hare = Shape { animal: :hare, pose: [19, 8, -6], plumpness: 20, most_radii: 5 }
+  expect Emblem.of(hare).steps.map(step => step.circle)
+    == ["Eye", "Head", "Knee", "Far inner ear", "Inner ear", "Thigh", "Scut"]
+  expect fingerprint([hare]) == 2011862511
 }
