@@ -33,6 +33,14 @@ pub fn corners_in(path: Str) -> List<Vector> {
   corners
 }
 
+// The point that's this share of the way along.
+pub fn Stroke.point(self, share: F64) -> Vector {
+  chord = @to - @from
+  half_turn = (chord.length() / (2.0 * @radius)).asin()
+  swing = (share - 1.0) * (if @is_clockwise { half_turn } else { -half_turn })
+  @from + Vector.toward(chord.angle() + swing) * (2.0 * @radius * (share * half_turn).sin())
+}
+
 // The direction at the start, if `end` is -1, or at the finish, if it's 1.
 fn Stroke.direction(self, end: F64) -> Vector {
   chord = @to - @from
