@@ -19,6 +19,9 @@ pub fn standing_leg(path: Str, shape: Shape) -> List<Level> {
   levels(path, shape, 650 + shape.plumpness * 4 / 5, ankle)
 }
 
+// Every whole height from below the thigh's curve to just above the sole.
+pub fn shin_and_foot(path: Str, shape: Shape) -> List<Level> { levels(path, shape, 720, 960) }
+
 fn levels(path: Str, shape: Shape, top: Int, bottom: Int) -> List<Level> {
   points = read_outlines(path)[0]
     .flat_map(stroke => List.filled_by(16, i => stroke.point(F64(i) / 16.0)))
