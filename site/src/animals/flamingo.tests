@@ -1,5 +1,6 @@
-import test_tabs { open_tab }
+import test_tabs { BrowserTab, css, open_tab }
 import ../drawings/paths { outlines_path }
+import ../drawings/reading { radii_in, read_outlines }
 import ../rules/emblem { Emblem, Shape, loosest_limit, tightest_limit }
 import ../rules/shapes { extreme_shapes, scattered_shapes }
 import ../steps { shown_path }
@@ -60,4 +61,43 @@ test "in every mark, the front of the standing leg runs cleanly into the foot" {
       expect levels[i].front - foremost < 5.0
     }
   }
+}
+
+fn tiny_path(tab: BrowserTab) -> Text {
+  tab.attribute(css("#tiny-mark [role=img] path"), "d") else panic("there's no tiny mark")
+}
+
+fn expect_sturdy_leg(path: Str, shape: Shape) {
+  for level in standing_leg(path, shape) { expect level.width() >= 36.0 }
+
+  // It isn't a post. It narrows below the knee, and has a foot that points forward.
+  levels = shin_and_foot(path, shape)
+  top = levels[0].y
+  (knee, shin, foot) = (levels[800 - top], levels[900 - top], levels[960 - top])
+  expect shin.width() + 5.0 < knee.width() < 55.0
+  expect shin.front - foot.front > 50.0 and foot.back - shin.back < 10.0
+}
+
+test "the tiny mark is one piece, and stands on a leg that's at least 36 units wide"
+    with test_tabs {
+  (link, shape) = each(
+    ("/?animal=flamingo", Shape {}),
+    ("/?animal=flamingo&plump=-8&radii=6", Shape { plumpness: -8 }),
+    ("/?animal=flamingo&plump=-20&radii=5", Shape { plumpness: -20, most_radii: 5 }),
+  )
+  path = tiny_path(open_tab(link))
+  expect read_outlines(path).size == 1
+  expect_sturdy_leg(path, shape)
+}
+
+test "the tiny mark's leg needs no radius of its own, even with the dial at four" with test_tabs {
+  tab = open_tab("/?animal=flamingo&a=20&b=-20&c=20&plump=20&radii=4")
+  expect_sturdy_leg(tiny_path(tab), Shape { plumpness: 20 })
+  var paths = tiny_path(tab)
+  for notch in 0..=7 {
+    tab.type("Simplicity", "{notch}")
+    paths.add(shown_path(tab))
+  }
+
+  expect radii_in(paths).size <= 4 and tab.count(css("#mark .note")) == 0
 }
