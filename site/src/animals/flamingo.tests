@@ -2,7 +2,10 @@ import test_tabs { BrowserTab, css, open_tab }
 import ../drawings/paths { outlines_path }
 import ../drawings/reading { radii_in, read_outlines }
 import ../rules/emblem { Emblem, Shape, loosest_limit, tightest_limit }
+import ../rules/joining { join }
 import ../rules/shapes { extreme_shapes, scattered_shapes }
+import ../rules/sketch { Sketch }
+import ../rules/snapping { snap }
 import ../steps { shown_path }
 import ./animal { farthest }
 import ./leg { shin_and_foot, standing_leg }
@@ -100,4 +103,19 @@ test "the tiny mark's leg needs no radius of its own, even with the dial at four
   }
 
   expect radii_in(paths).size <= 4 and tab.count(css("#mark .note")) == 0
+}
+
+test "every tiny flamingo has a sturdy leg, however little the rest of it can be thickened" {
+  set_time_limit(5m)
+  shape = each(flamingos())
+  emblem = Emblem.of(shape)
+  expect_sturdy_leg(outlines_path(emblem.tiny.mark.outlines), shape)
+
+  // A beak that's close to the neck can call for any of these, in a pose that isn't tried here.
+  sketch = Sketch.of(shape.animal.figure(shape.pose, shape.plumpness)) else panic("no sketch")
+  for thickening in [8.0, 5.0, 2.0] {
+    bare = snap(sketch, emblem.radii, thickening: thickening).bare()
+    outlines = join(bare, emblem.radii) else panic("not joined")
+    expect_sturdy_leg(outlines_path(outlines), Shape { ..shape, faces_right: false })
+  }
 }
