@@ -37,7 +37,7 @@ test "the sheet's file escapes the club's name, and has no control characters" {
   tab.click("Download the sheet as SVG")
   text = tab.downloads()[0].text()
   expect text.contains("&lt;Rod&gt; &amp; Reel")
-    and text.contains("A flamingo in 51 arcs of 6 radii")
+    and text.contains("A flamingo in 56 arcs of 6 radii")
 }
 
 test "each mark is saved as a square PNG of its own size" {

@@ -26,12 +26,17 @@ pub fn figure(reach: F64, gaze: F64, lift: F64, plump: F64) -> Figure {
     shin.circle("Ankle", 600, 820, 12, -6).part_of("Raised knee"),
     thigh.point("Crook", 692, 762, -8).part_of("Raised knee"),
     body.hollow("Groin", 586, 650 + belly, 12, 4).part_of("Raised knee"),
+    // An arc that spans a removed circle can stray far, so none is optional above the foot.
+    // Each side of the knee has a circle of its own, so that thickening can push them apart.
     body.hollow("Hip", 554, 650 + belly, 12, -8),
-    body.circle("Shank", 529, 800, 12, -8),
-    body.circle("Heel", 528, 958, 12, 6),
-    body.point("Toe", 440, 970, 10),
-    body.hollow("Instep", 505, 934, 12, -8).optional(),
-    body.circle("Shank", 529, 800, 12, -8),
+    body.circle("Shank", 532, 800, 12, -8),
+    body.hollow("Tendon", 551, 938, 12, 1),
+    body.circle("Hind toe", 554, 967, 12, 2).optional(),
+    body.point("Claw", 584, 970, -4).part_of("Hind toe"),
+    body.circle("Heel", 531, 958, 12, 6),
+    body.point("Toe", 428, 970, 11),
+    body.hollow("Instep", 505, 935, 12, -8),
+    body.circle("Shin", 529, 800, 12, -8),
     body.hollow("Thigh", 464, 682 + belly, 52, 26),
     body.circle("Breast", 396 + 6 * plump, 448 + 6 * plump, 134 + 18 * plump, 12),
     neck.hollow("Throat", 370, 166, 52, -8),

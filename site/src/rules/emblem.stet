@@ -155,7 +155,7 @@ fn attempt(shape: Shape, pose: Pose, radii: [Int]) -> Emblem? {
 }
 
 // This has no optional circles, and is as much bolder as it can be without a pinch. A part that's
-// one circle wide, like a flamingo's shank, grows only if a larger radius is near on the list.
+// one circle wide grows only if a larger radius is near on the list.
 fn tiny_version(shape: Shape, sketch: Sketch, radii: [Int]) -> Version? {
   require not radii.has(0)
   claim if result is some(version) { is_tiny(version, sketch, shape, radii) }

@@ -16,16 +16,16 @@ fn number_at(tab: BrowserTab, selector: Str, name: Str) -> F64 {
 test "the counts under the construction are those of the drawing" {
   tab = open_tab("/")
 
-  // The flamingo's outline has 26 pegs, of which 6 are points and 1 is a second visit. So it has 26
-  // bridges and 20 arcs on circles. The wing adds 4 arcs and 2 points, and the eye is one arc.
-  expect tab.is_visible("21 circles · 51 arcs · 6 radii · 8 marked points ◇")
-  expect tab.count(css("#construction .family circle")) == 21
-  expect tab.count(css("#construction .family circle[stroke-dasharray]")) == 10
-  expect tab.texts(css(".radii small")).sum(text => numbers_in(text.cut(' ').0)[0]) == 51.0
-  expect tab.texts(css("#construction text")) == ["Beak", "Tail", "Plume", "Raised toe", "Toe"]
+  // The flamingo's outline has 29 pegs, of which 7 are points. So it has 29 bridges and 22 arcs on
+  // circles. The wing adds 4 arcs and 2 points, and the eye is one arc.
+  expect tab.is_visible("24 circles · 56 arcs · 6 radii · 9 marked points ◇")
+  expect tab.count(css("#construction .family circle")) == 24
+  expect tab.count(css("#construction .family circle[stroke-dasharray]")) == 11
+  expect tab.texts(css(".radii small")).sum(text => numbers_in(text.cut(' ').0)[0]) == 56.0
+  expect tab.texts(css("#construction text")) == ["Beak", "Tail", "Plume", "Raised toe", "Claw", "Toe"]
 
   tab.type("Simplicity", "7")
-  expect tab.is_visible("10 circles · 25 arcs · 6 radii · 3 marked points ◇")
+  expect tab.is_visible("13 circles · 29 arcs · 6 radii · 3 marked points ◇")
 }
 
 test "the construction lists the mark's radii, and has a diamond for each of its corners" {
