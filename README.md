@@ -32,8 +32,8 @@ sliders turn. The files in `site/src/rules/` take it from there.
    hollows that only shape it, as the flamingo's raised knee takes its leg.
 
 The tiny mark has no optional circles, and is thickened by 11, 8, 5 or 2 units, whichever is the
-most that keeps the rules. It shares the full mark's list of radii. An animal is about 900 units
-across.
+most that keeps the rules. The flamingo's standing leg is always thickened by 11. The tiny mark
+shares the full mark's list of radii. An animal is about 900 units across.
 
 ## The rules
 
@@ -81,6 +81,13 @@ bolder in every place, and the fox's tail stays apart from its back. It's proved
 optional circles, and comes from the same sketch and facing as the full mark, with some thickening.
 That it's one piece is checked on every call. That thickening makes it cover more than the simplest
 full mark is only tested, at the ends of the sliders and at settings between them.
+
+**The flamingo's standing leg keeps its width.** Measured level, at any height between the thigh and
+the foot, it's as wide at every simplicity as in the full mark, to within one unit. In the tiny mark
+it's at least 36 units wide, and has a knee, and a foot that points the way the bird faces. In every
+mark, its front runs cleanly into the foot. All of this is only tested: at every plumpness, limit,
+facing and thickening, and in poses at the ends of the sliders and between them. No slider of the
+pose moves that leg.
 
 **There's an emblem for every setting.** This is tested, and not proved. If a check refuses a pose,
 the page eases it toward rest and says so, and the tests draw every animal, plumpness, limit and

@@ -9,6 +9,9 @@ pub fn figure(reach: F64, gaze: F64, lift: F64, plump: F64) -> Figure {
   shin = thigh.hinge(715, 765, 24 * lift)
   belly = 16 * plump
 
+  // The tiny mark needs a leg 36 units wide, even if the beak leaves the rest little room to grow.
+  leg = Bone { ..body, least_thickening: 11 }
+
   // Each peg has x and y, a radius unless it's a point, and the bend on the way to the next peg.
   outline: List<Peg> = [
     head.point("Beak", 204, 312, 28),
@@ -28,16 +31,16 @@ pub fn figure(reach: F64, gaze: F64, lift: F64, plump: F64) -> Figure {
     body.hollow("Groin", 586, 650 + belly, 12, 4).part_of("Raised knee"),
     // An arc that spans a removed circle can stray far, so none is optional above the foot.
     // Each side of the knee has a circle of its own, so that thickening can push them apart.
-    body.hollow("Hip", 554, 650 + belly, 12, -8),
-    body.circle("Shank", 532, 800, 12, -8),
-    body.hollow("Tendon", 551, 938, 12, 1),
-    body.circle("Hind toe", 554, 967, 12, 2).optional(),
-    body.point("Claw", 584, 970, -4).part_of("Hind toe"),
-    body.circle("Heel", 531, 958, 12, 6),
-    body.point("Toe", 428, 970, 11),
-    body.hollow("Instep", 505, 935, 12, -8),
-    body.circle("Shin", 529, 800, 12, -8),
-    body.hollow("Thigh", 464, 682 + belly, 52, 26),
+    leg.hollow("Hip", 554, 650 + belly, 12, -8),
+    leg.circle("Shank", 532, 800, 12, -8),
+    leg.hollow("Tendon", 551, 938, 12, 1),
+    leg.circle("Hind toe", 554, 967, 12, 2).optional(),
+    leg.point("Claw", 584, 970, -4).part_of("Hind toe"),
+    leg.circle("Heel", 531, 958, 12, 6),
+    leg.point("Toe", 428, 970, 11),
+    leg.hollow("Instep", 505, 935, 12, -8),
+    leg.circle("Shin", 529, 800, 12, -8),
+    leg.hollow("Thigh", 464, 682 + belly, 52, 26),
     body.circle("Breast", 396 + 6 * plump, 448 + 6 * plump, 134 + 18 * plump, 12),
     neck.hollow("Throat", 370, 166, 52, -8),
     head.circle("Cheek", 262, 142, 52, -8).optional(),

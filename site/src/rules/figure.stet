@@ -4,8 +4,15 @@ import ../geometry/vector { Vector }
 
 // One stop on the way round an outline. Pegs that share a name are the same circle, which the
 // outline touches twice. `bend` is how far the outline turns between this peg and the next, and
-// `part` names the optional circle that the peg disappears with.
-pub data Peg { name: Text, circle: Circle, bend: F64, part: Text? = none }
+// `part` names the optional circle that the peg disappears with. If the outline is thickened at
+// all, it's by at least `least_thickening` here.
+pub data Peg {
+  name: Text,
+  circle: Circle,
+  bend: F64,
+  part: Text? = none,
+  least_thickening: F64 = 0.0,
+}
 
 pub fn Peg.is_point(self) -> Bool { @circle.radius == 0.0 }
 pub fn Peg.is_hollow(self) -> Bool { @circle.radius < 0.0 }
@@ -33,13 +40,13 @@ pub spec fn Figure.has(self, role: Role) -> Bool {
 }
 
 // A rigid part of an animal. Its pegs are written where they are at rest, with bends in degrees,
-// and it carries them to where they are in the pose.
-pub data Bone { angle: F64 = 0.0, shift: Vector = Vector {} }
+// and it carries them to where they are in the pose. They take their `least_thickening` from it.
+pub data Bone { angle: F64 = 0.0, shift: Vector = Vector {}, least_thickening: F64 = 0.0 }
 
 // A bone that hangs on this one, and is turned clockwise about (x, y).
 pub fn Bone.hinge(self, x: F64, y: F64, degrees: F64) -> Bone {
   angle = @angle + degrees.to_radians()
-  Bone { angle, shift: @place(x, y) - Vector { x, y }.rotated(angle) }
+  Bone { ..self, angle, shift: @place(x, y) - Vector { x, y }.rotated(angle) }
 }
 
 // A bone that's carried by this one, a step away.
@@ -47,7 +54,8 @@ pub fn Bone.moved(self, x: F64, y: F64) -> Bone { Bone { ..self, shift: @place(x
 
 // A circle inside the body.
 pub fn Bone.circle(self, name: Str, x: F64, y: F64, radius: F64, bend: F64) -> Peg {
-  Peg { name, circle: Circle { center: @place(x, y), radius }, bend: bend.to_radians() }
+  circle = Circle { center: @place(x, y), radius }
+  Peg { name, circle, bend: bend.to_radians(), least_thickening: @least_thickening }
 }
 
 // A circle outside the body, which presses a hollow into it.

@@ -8,7 +8,7 @@ import ./sketch { Sketch, Stop, are_alike, make_room }
 // This holds a circle back from sliding far for little gain.
 const stiffness = 0.08
 
-// `thickening` also pushes the whole outline outward by that many units.
+// `thickening` also pushes the whole outline outward by that many units, or more where a peg asks.
 pub fn snap(sketch: Sketch, radii: [Int], thickening: F64 = 0.0) -> Sketch {
   claim if not radii.has(0) {
     every role: Role { result.has(role) == sketch.has(role) }
@@ -22,7 +22,8 @@ fn snap_ring(ring: [Stop], radii: [Int], thickening: F64) -> List<Stop> {
 
   var snapped = ring.map(stop => {
     touches = ring.filter(other => other.peg.name == stop.peg.name)
-    circle = resized(stop.peg.circle, touches, radii, thickening)
+    push = if thickening > 0.0 { max(thickening, stop.peg.least_thickening) } else { thickening }
+    circle = resized(stop.peg.circle, touches, radii, push)
     Stop { ..stop, peg: Peg { ..stop.peg, circle } }
   })
 

@@ -21,3 +21,13 @@ test "thickening moves points and hollows outward" {
   expect stalk.peg.circle.center.x > 305.0
   expect waist.peg.circle.center.y.is_near(95.0, 0.5)
 }
+
+test "a peg can ask for more thickening than the rest, but gets none in a mark that has none" {
+  radii = [10, 60, 100]
+  var sturdy = pear()
+  sturdy.rings[0][1].peg.least_thickening = 9.0
+  (thickening, at_waist) = each((0.0, 0.0), (5.0, 9.0), (11.0, 11.0))
+  [stalk, waist, ..] = snap(sturdy, radii, thickening: thickening).stops() else panic("no stops")
+  expect waist.peg.circle == snap(pear(), radii, thickening: at_waist).stops()[1].peg.circle
+  expect stalk == snap(pear(), radii, thickening: thickening).stops()[0]
+}

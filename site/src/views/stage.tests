@@ -22,7 +22,8 @@ test "the counts under the construction are those of the drawing" {
   expect tab.count(css("#construction .family circle")) == 24
   expect tab.count(css("#construction .family circle[stroke-dasharray]")) == 11
   expect tab.texts(css(".radii small")).sum(text => numbers_in(text.cut(' ').0)[0]) == 56.0
-  expect tab.texts(css("#construction text")) == ["Beak", "Tail", "Plume", "Raised toe", "Claw", "Toe"]
+  expect tab.texts(css("#construction text"))
+    == ["Beak", "Tail", "Plume", "Raised toe", "Claw", "Toe"]
 
   tab.type("Simplicity", "7")
   expect tab.is_visible("13 circles · 29 arcs · 6 radii · 3 marked points ◇")
