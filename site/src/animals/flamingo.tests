@@ -119,3 +119,9 @@ test "every tiny flamingo has a sturdy leg, however little the rest of it can be
     expect_sturdy_leg(outlines_path(outlines), Shape { ..shape, faces_right: false })
   }
 }
+
+const icon: [u8] = embed "../../public/icon.svg"
+
+test "the site's icon is the tiny flamingo at rest" {
+  expect icon.contains(outlines_path(Emblem.of(Shape {}).tiny.mark.outlines))
+}
