@@ -1,4 +1,5 @@
 import ../geometry/arc { Arc }
+import ./dots { narrowest_gap }
 import ./joining { join }
 import ./pixels { differing_pixels }
 import ./shapes { extreme_shapes, scattered_shapes }
@@ -45,6 +46,30 @@ test "the tiny mark is one piece, with no optional circles, and is bolder" {
   emblem = Emblem.of(each(at_rest + extreme_shapes() + scattered_shapes(5)))
   expect emblem.tiny.mark.outlines.size == 1 and emblem.tiny.sketch.optional_circles().is_empty()
   expect area(emblem.tiny.mark.outlines) > area(emblem.simplified(7).mark.outlines)
+}
+
+test "the whale's tiny mark is thickened by 11 units, and covers 8.3% more" {
+  whale = Emblem.of(Shape { animal: :whale })
+  sketch = Sketch.of(Animal.whale.figure([0, 0, 0], 0)) else panic("no sketch")
+  expect whale.tiny.sketch == snap(sketch, whale.radii, thickening: 11.0).bare()
+  gain = area(whale.tiny.mark.outlines) / area(whale.simplified(7).mark.outlines) - 1.0
+  expect (100.0 * gain).is_near(8.3, 0.1)
+}
+
+test "dots along the outline agree that a bolder tiny mark would be pinched" {
+  set_time_limit(5m)
+  shape = each(extreme_shapes() + scattered_shapes(5))
+  emblem = Emblem.of(shape)
+  sketch = Sketch.of(shape.animal.figure(emblem.pose, shape.plumpness)) else panic("no sketch")
+  for thickening in [11.0, 8.0, 5.0, 2.0] {
+    bare = shape.orient(snap(sketch, emblem.radii, thickening: thickening).bare())
+    if bare == emblem.tiny.sketch { return }
+
+    // The rule asks for 6 units, and its check errs toward a pinch by up to one more.
+    expect narrowest_gap(join(bare, emblem.radii) else panic("not joined")) < 7.0
+  }
+
+  panic("the tiny mark has some other thickening")
 }
 
 test "a plumper animal covers more" {
