@@ -78,9 +78,11 @@ stay inside the body at every simplicity, and that mirroring gives a mirror imag
 
 **The tiny mark is one piece, with no optional circles, and is bolder overall.** It needn't be
 bolder in every place, and the fox's tail stays apart from its back. It's proved that it has no
-optional circles, and comes from the same sketch and facing as the full mark, with some thickening.
-That it's one piece is checked on every call. That thickening makes it cover more than the simplest
-full mark is only tested, at the ends of the sliders and at settings between them.
+optional circles, that it comes from the same sketch and facing as the full mark, thickened by 11,
+8, 5 or 2, and that each greater amount gives no outline that's in one piece and passes the checks
+above. That it's one piece is checked on every call. The check for pinches can refuse a gap of up to
+7 units, and that it refuses no wider one is only tested. So is that thickening moves the outline as
+far as it says, and makes it cover more than the simplest full mark.
 
 **The flamingo's standing leg keeps its width.** Measured level, at any height between the thigh and
 the foot, it's as wide at every simplicity as in the full mark, to within one unit. In the tiny mark
@@ -95,6 +97,9 @@ facing at rest. It's proved that easing moves the sliders toward rest together, 
 first pose that passes. No setting is known to need it: none of 480,000 sampled ones did. So easing
 is tested with a contrived list of radii, and its notice by drawing that one view with an emblem in
 another pose.
+
+**The fox, the whale and the hare stay as they're drawn.** This is only tested, by a checksum of
+every path at 120 settings for each.
 
 **A design is kept in its address alone.** The bare address starts afresh. This is only tested.
 

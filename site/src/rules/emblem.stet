@@ -1,9 +1,12 @@
 // From the sliders to the finished marks.
 import ../animals/animal { Animal, Pose, Setting, farthest }
 import ./figure { Figure, Role }
+import ./joining { join }
 import ./points { are_named_by, are_points_of, points_are_named }
 import ./radii { choose_radii }
-import ./simplifying { Step, Version, after, are_gentlest, is_gentlest, simplify, steps_show }
+import ./simplifying {
+  Step, Version, after, are_gentlest, can_be_drawn, is_gentlest, simplify, steps_show,
+}
 import ./sketch { Sketch }
 import ./snapping { snap }
 
@@ -57,23 +60,37 @@ fn nearest_drawable(shape: Shape, radii: [Int]) -> Emblem {
 // on until there's no optional circle left.
 pub spec fn Emblem.keeps_rules(self, shape: Shape) -> Bool {
   Sketch.of(shape.animal.figure(@pose, shape.plumpness)) is some(sketch)
-    and faces_as_chosen(@full, snap(sketch, @radii), shape, @radii)
+    and @full.is_drawn_from(as_chosen(snap(sketch, @radii), shape), @radii)
     and are_gentlest(@full, @steps, @radii)
     and after(@full, @steps, @steps.size).sketch.optional_circles().is_empty()
     and is_tiny(@tiny, sketch, shape, @radii)
 }
 
-// The version is one piece, has no optional circles, and is drawn from the sketch made thicker.
+// The version is one piece, has no optional circles, and is drawn from the sketch made as much
+// thicker as the rules allow. The amounts are written out, so that `thickenings` is held to them.
 spec fn is_tiny(version: Version, sketch: Sketch, shape: Shape, radii: [Int]) -> Bool {
-  version.mark.outlines.size == 1 and version.sketch.is_bare() and any thickening in thickenings {
-    thickening > 0.0
-      and faces_as_chosen(version, snap(sketch, radii, thickening: thickening).bare(), shape, radii)
+  amounts = [2.0, 5.0, 8.0, 11.0]
+  version.mark.outlines.size == 1 and version.sketch.is_bare() and any thickening in amounts {
+    version.is_drawn_from(thickened(sketch, shape, radii, thickening), radii)
+      and every bolder in amounts {
+        if bolder > thickening {
+          not could_be_tiny(thickened(sketch, shape, radii, bolder), radii)
+        }
+      }
   }
 }
 
+spec fn thickened(sketch: Sketch, shape: Shape, radii: [Int], thickening: F64) -> Sketch {
+  as_chosen(snap(sketch, radii, thickening: thickening).bare(), shape)
+}
+
+spec fn could_be_tiny(sketch: Sketch, radii: [Int]) -> Bool {
+  can_be_drawn(sketch, radii) and join(sketch, radii) is some(outlines) and outlines.size == 1
+}
+
 // The animals are written facing left.
-spec fn faces_as_chosen(version: Version, snapped: Sketch, shape: Shape, radii: [Int]) -> Bool {
-  version.is_drawn_from(if shape.faces_right { snapped.mirrored() } else { snapped }, radii)
+spec fn as_chosen(snapped: Sketch, shape: Shape) -> Sketch {
+  if shape.faces_right { snapped.mirrored() } else { snapped }
 }
 
 // Every mark has the animal's pegs, less some optional ones, and has its corners on their points.
@@ -165,7 +182,11 @@ fn tiny_version(shape: Shape, sketch: Sketch, radii: [Int]) -> Version? {
     }
   }
 
-  for thickening in thickenings {
+  for i, thickening in thickenings {
+    invariant every j in 0..i {
+      not could_be_tiny(thickened(sketch, shape, radii, thickenings[j]), radii)
+    }
+
     bare = snap(sketch, radii, thickening: thickening).bare()
     version = Version.of(shape.orient(bare), radii) else continue
     if version.mark.outlines.size == 1 { return version }

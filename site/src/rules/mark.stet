@@ -25,7 +25,16 @@ pub type Mark {
 
 // Gives none if the outlines break a rule, or have more than `most_radii` different radii.
 pub fn Mark.of(outlines: List<List<Arc>>, corners: List<Corner>, most_radii: Int) -> Mark? {
+  claim (result is not none) == are_allowed(outlines, corners, most_radii)
   claim if result is some(mark) { mark.radii.size <= most_radii }
+  claim if result is some(mark) {
+    every radius in mark.radii {
+      any outline in outlines {
+        any arc in outline { arc.radius == radius }
+      }
+    }
+  }
+
   claim if result is some(mark) {
     identical(mark.outlines, outlines) and identical(mark.corners, corners)
   }
@@ -37,11 +46,25 @@ pub fn Mark.of(outlines: List<List<Arc>>, corners: List<Corner>, most_radii: Int
   Mark { outlines, corners, radii }
 }
 
+// These are all of the rules, so nothing that keeps them may be refused.
+pub spec fn are_allowed(outlines: [List<Arc>], corners: [Corner], most_radii: Int) -> Bool {
+  distinct_radii(outlines).size <= most_radii
+    and not is_tangled(outlines, corners)
+    and not is_pinched(outlines)
+    and every outline in outlines { is_closed(outline) and is_smooth(outline, corners) }
+}
+
 pub fn Mark.arcs(self) -> List<Arc> { @outlines.flat_map(outline => outline) }
 
 fn distinct_radii(outlines: [List<Arc>]) -> List<Int> {
   claim every outline in outlines {
     every arc in outline { result.has(arc.radius) }
+  }
+
+  claim every radius in result {
+    any outline in outlines {
+      any arc in outline { arc.radius == radius }
+    }
   }
 
   var radii = List<Int>()

@@ -2,7 +2,7 @@
 import ./figure { Figure, Role }
 import ./joining { join }
 import ./points { are_named_by, are_points_of, corners, points_are_named }
-import ./mark { Mark }
+import ./mark { Mark, are_allowed }
 import ./silhouette { Area, changed_area }
 import ./sketch { Sketch }
 
@@ -13,11 +13,21 @@ pub data Version { sketch: Sketch, mark: Mark }
 pub data Step { circle: Text, area: Area, left: Version }
 
 pub fn Version.of(sketch: Sketch, radii: [Int]) -> Version? {
+  claim (result is not none) == can_be_drawn(sketch, radii)
   claim if result is some(version) { version.is_drawn_from(sketch, radii) }
 
   mark = try Mark.of(try join(sketch, radii), corners(sketch), radii.size)
   if not mark.radii.all(radius => radii.has(radius)) { return none }
   Version { sketch, mark }
+}
+
+// The sketch can be joined in outlines that keep the rules, with radii from the list.
+pub spec fn can_be_drawn(sketch: Sketch, radii: [Int]) -> Bool {
+  join(sketch, radii) is some(outlines)
+    and are_allowed(outlines, corners(sketch), radii.size)
+    and every outline in outlines {
+      every arc in outline { radii.has(arc.radius) }
+    }
 }
 
 pub spec fn Version.keeps_to(self, radii: [Int]) -> Bool {
