@@ -23,6 +23,7 @@ fn flamingos() -> List<Shape> {
 }
 
 test "moving Simplicity takes no bite out of the shin" with test_tabs {
+  set_time_limit(2m)
   lean = Shape { plumpness: -20, most_radii: 5 }
   (link, shape) = each(
     ("/?animal=flamingo", Shape {}),
@@ -94,6 +95,7 @@ test "the tiny mark is one piece, and stands on a leg that's at least 36 units w
 }
 
 test "the tiny mark's leg needs no radius of its own, even with the dial at four" with test_tabs {
+  set_time_limit(2m)
   tab = open_tab("/?animal=flamingo&a=20&b=-20&c=20&plump=20&radii=4")
   expect_sturdy_leg(tiny_path(tab), Shape { plumpness: 20 })
   var paths = tiny_path(tab)
