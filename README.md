@@ -59,11 +59,10 @@ remove an optional circle together with the circles and points that only shape i
 counts as that step's. It's proved that each step removes an optional circle, that no other
 remaining one has a smaller measured change, that the circles which aren't part of it stay where
 they are, and that the steps go on until none is left. It's also proved that each degree of
-simplicity is one such step from the one before.
-The change is the area that's inked before the step or after it, but not both, in the finished mark.
-Measuring that area is only tested: to a thousandth of a square unit against formulas and with the
-paper turned, and against a count of pixels, for every animal, limit and facing. That there are
-seven steps is only tested.
+simplicity is one such step from the one before. The change is the area that's inked before the step
+or after it, but not both, in the finished mark. Measuring that area is only tested: to a thousandth
+of a square unit against formulas and with the paper turned, and against a count of pixels, for
+every animal, limit and facing. That there are seven steps is only tested.
 
 **No mark is pinched.** An outline stays 6 units from every other outline, and from any part of
 itself that's at least 160 units away along it. That gap is enough, and a tip may be finer. The rule
@@ -79,10 +78,11 @@ stay inside the body at every simplicity, and that mirroring gives a mirror imag
 **The tiny mark is one piece, with no optional circles, and is bolder overall.** It needn't be
 bolder in every place, and the fox's tail stays apart from its back. It's proved that it has no
 optional circles, that it comes from the same sketch and facing as the full mark, thickened by 11,
-8, 5 or 2, and that each greater amount gives no outline that's in one piece and passes the checks
-above. That it's one piece is checked on every call. The check for pinches can refuse a gap of up to
-7 units, and that it refuses no wider one is only tested. So is that thickening moves the outline as
-far as it says, and makes it cover more than the simplest full mark.
+8, 5 or 2 (or more at a peg that asks for it), and that each greater amount gives no outline that's
+in one piece and passes the checks above. That it's one piece is checked on every call. The check
+for pinches can refuse a gap of up to 7 units, and that it refuses no wider one is only tested. So
+is that thickening moves the outline as far as it says, and makes it cover more than the simplest
+full mark.
 
 **The flamingo's standing leg keeps its width.** Measured level, at any height between the thigh and
 the foot, it's as wide at every simplicity as in the full mark, to within one unit. In the tiny mark
@@ -94,9 +94,9 @@ pose moves that leg.
 **There's an emblem for every setting.** This is tested, and not proved. If a check refuses a pose,
 the page eases it toward rest and says so, and the tests draw every animal, plumpness, limit and
 facing at rest. It's proved that easing moves the sliders toward rest together, and stops at the
-first pose that passes. No setting is known to need it: none of 480,000 sampled ones did. So easing
-is tested with a contrived list of radii, and its notice by drawing that one view with an emblem in
-another pose.
+first pose that passes. No setting is known to need it: none of 120,000 sampled flamingos did, and
+nor did any other animal in a sample of 480,000 settings. So easing is tested with a contrived list
+of radii, and its notice by drawing that one view with an emblem in another pose.
 
 **The fox, the whale and the hare stay as they're drawn.** This is only tested, by a checksum of
 every path at 120 settings for each.
