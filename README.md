@@ -5,6 +5,7 @@ wholly of circular arcs, with its compass construction beside it.
 
 - Choose an animal, and move the sliders for its **pose**, **plumpness** and **simplicity**.
   **Radii** is the dial: it limits how many compass settings the emblem may use, from 4 to 9.
+- Under **Keep**, choose the features that simplifying has to leave, such as an eye or a raised leg.
 - Press a radius to single out its circles, or **Watch it drawn** to follow the compass round.
 - Add your club's name and color. Then save the **mark** and the **tiny mark** as SVG or PNG, and a
   round **badge** and the **construction sheet** as SVG. The sheet can also be printed.
@@ -28,12 +29,14 @@ sliders turn. The files in `site/src/rules/` take it from there.
 3. `snapping` gives each circle a listed size, and slides it so that the outline stays put.
 4. `joining` bridges each pair of neighbors with an arc of a listed radius that touches both.
 5. `mark` checks the result against the rules.
-6. `simplifying` removes the seven optional circles one by one. A circle takes along the points and
-   hollows that only shape it, as the flamingo's raised knee takes its leg.
+6. `simplifying` removes the seven optional circles one by one, apart from any that are kept. A
+   circle takes along the points and hollows that only shape it, as the flamingo's raised knee takes
+   its leg. Together they're a *feature*.
 
-The tiny mark has no optional circles, and is thickened by 11, 8, 5 or 2 units, whichever is the
-most that keeps the rules. The flamingo's standing leg is always thickened by 11. The tiny mark
-shares the full mark's list of radii. An animal is about 900 units across.
+The tiny mark has no features but the kept ones, and is thickened by 11, 8, 5 or 2 units, whichever
+is the most that keeps the rules. The flamingo's standing leg is always thickened by 11. Holes
+aren't thickened, so they're just as the full mark has them. The tiny mark shares the full mark's
+list of radii. An animal is about 900 units across.
 
 ## The rules
 
@@ -64,6 +67,15 @@ or after it, but not both, in the finished mark. Measuring that area is only tes
 of a square unit against formulas and with the paper turned, and against a count of pixels, for
 every animal, limit and facing. That there are seven steps is only tested.
 
+**A kept feature stays.** It's in the mark at every simplicity, with its circles just where the full
+mark has them. Each step is the gentlest of the others, measured with the kept ones in place.
+Keeping changes neither the full mark nor the list of radii, and never makes the page ease a pose.
+
+**Simplicity has one step for each feature that isn't kept.** A toggle leaves its number alone,
+unless that's now past the end, and is one step for Undo. Reset and Surprise me leave the toggles
+alone, and another animal keeps just the features that it has too. The address holds them, as in
+`keep=eye,tail-tag`. With nothing kept, every mark, file and link is as it was before Keep.
+
 **No mark is pinched.** An outline stays 6 units from every other outline, and from any part of
 itself that's at least 160 units away along it. That gap is enough, and a tip may be finer. The rule
 is checked on every call, and it's proved that no mark escapes the check. Measuring the gaps is only
@@ -75,8 +87,10 @@ below), and that it's mirrored just when it should face right. What those steps 
 only tested: that the sliders move the right parts, that the arcs run along the circles, that holes
 stay inside the body at every simplicity, and that mirroring gives a mirror image.
 
-**The tiny mark is one piece, with no optional circles, and is bolder overall.** It needn't be
-bolder in every place, and the fox's tail stays apart from its back. It's proved that it has no
+**The tiny mark is one piece, with just the kept features, and is bolder overall.** It may have
+holes. The whale's two drops stand apart, so it leaves them out even when they're kept, and the page
+and the sheet then say so. It needn't be bolder in every place, and the fox's tail stays apart from
+its back. It's proved that it has no
 optional circles, that it comes from the same sketch and facing as the full mark, thickened by 11,
 8, 5 or 2 (or more at a peg that asks for it), and that each greater amount gives no outline that's
 in one piece and passes the checks above. That it's one piece is checked on every call. The check
