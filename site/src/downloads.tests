@@ -1,3 +1,4 @@
+import crc
 import test_tabs { css, open_tab, becomes_true }
 import ./drawings/picture { Picture, read_png }
 import ./geometry/vector { Vector }
@@ -38,6 +39,18 @@ test "the sheet's file escapes the club's name, and has no control characters" {
   text = tab.downloads()[0].text()
   expect text.contains("&lt;Rod&gt; &amp; Reel")
     and text.contains("A flamingo in 56 arcs of 6 radii")
+}
+
+// These are checksums of the files that were saved before a club could keep features.
+test "with nothing kept, the link and every SVG file are as they always were" {
+  set_time_limit(2m)
+  keep = each("", "&keep=", "&keep=%FF,,beak")
+  tab = open_tab("/?animal=hare&a=19&b=8&c=-6&plump=20&radii=5&simple=3{keep}")
+  for piece in ["mark", "tiny mark", "badge", "sheet"] { tab.click("Download the {piece} as SVG") }
+  expect tab.downloads().map(file => Int(crc.crc32(0, file.body)))
+    == [3982146657, 3786018315, 2476362492, 201462690]
+  expect tab.address()
+    == "/?animal=hare&a=19&b=8&c=-6&plump=20&simple=3&radii=5&facing=left&ink=coral&club="
 }
 
 test "each mark is saved as a square PNG of its own size" {

@@ -81,9 +81,10 @@ fn fingerprint(shapes: [Shape]) -> u32 {
 
 // A club's saved link has to go on giving its emblem. Change a number here only to redraw an
 // animal.
-test "the fox, the whale and the hare are drawn as they always were" {
+test "with nothing kept, each animal is drawn as it always was" {
   set_time_limit(2m)
-  (animal, expected) = each((Animal.fox, 735750451), (:whale, 3371906359), (:hare, 473382392))
+  (animal, expected) =
+    each((Animal.flamingo, 3928212816), (:fox, 735750451), (:whale, 3371906359), (:hare, 473382392))
   shapes = (extreme_shapes() + scattered_shapes(2)).filter(shape => shape.animal == animal)
   expect Int(fingerprint(shapes)) == expected
 }
