@@ -53,5 +53,11 @@ pub fn Animal.figure(self, pose: Pose, plumpness: Setting) -> Figure {
   }
 }
 
+// The names of its optional circles, in alphabetical order. They're the same at every setting.
+pub fn Animal.features(self) -> List<Text> {
+  parts = @figure([0, 0, 0], 0).rings.flat_map(ring => ring).filter_map(peg => peg.part)
+  Map.of(parts, part => (part, true)).keys().sorted()
+}
+
 fn joint(name: Str, low: Str, high: Str) -> Joint { Joint { name, low, high } }
 fn share(setting: Setting) -> F64 { F64(setting) / F64(farthest) }

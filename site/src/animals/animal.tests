@@ -57,6 +57,11 @@ test "pegs that share a name are the same circle" (animal: Animal, pose: Pose, p
   }
 }
 
+test "an animal's features are its steps' names, in alphabetical order" (shape: Shape) {
+  steps = Emblem.of(Shape { ..shape, kept: [] }).steps
+  expect shape.animal.features() == steps.map(step => step.circle).sorted()
+}
+
 test "each slider moves some peg by a good way" {
   animal = each(Animal.all)
   var pose: Pose = [0, 0, 0]

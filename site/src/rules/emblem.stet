@@ -19,12 +19,14 @@ const thickenings = [11.0, 8.0, 5.0, 2.0]
 
 pub type RadiusLimit = Int where tightest_limit <= it <= loosest_limit
 
+// `kept` names the features that simplifying has to leave.
 pub data Shape {
   animal: Animal = :flamingo,
   pose: Pose = [0, 0, 0],
   plumpness: Setting = 0,
   most_radii: RadiusLimit = 6,
   faces_right: Bool = false,
+  kept: List<Text> = [],
 }
 
 // A shape at every degree of simplicity. `pose` is the pose that was drawn.
@@ -57,12 +59,12 @@ fn nearest_drawable(shape: Shape, radii: [Int]) -> Emblem {
 }
 
 // Every mark is of the chosen animal, plumpness and facing, in the emblem's pose, and the steps go
-// on until there's no optional circle left.
+// on until there's no optional circle left but the kept ones.
 pub spec fn Emblem.keeps_rules(self, shape: Shape) -> Bool {
   Sketch.of(shape.animal.figure(@pose, shape.plumpness)) is some(sketch)
     and @full.is_drawn_from(as_chosen(snap(sketch, @radii), shape), @radii)
-    and are_gentlest(@full, @steps, @radii)
-    and after(@full, @steps, @steps.size).sketch.optional_circles().is_empty()
+    and are_gentlest(@full, @steps, @radii, shape.kept)
+    and after(@full, @steps, @steps.size).sketch.removable(shape.kept).is_empty()
     and is_tiny(@tiny, sketch, shape, @radii)
 }
 
@@ -130,7 +132,7 @@ pub proof fn each_notch_is_gentlest(shape: Shape, removed: Int) {
   require 0 <= removed < emblem.steps.size
 
   claim identical(emblem.simplified(0), emblem.full)
-  claim is_gentlest(emblem.simplified(removed), emblem.steps[removed], emblem.radii)
+  claim is_gentlest(emblem.simplified(removed), emblem.steps[removed], emblem.radii, shape.kept)
   claim identical(emblem.simplified(removed + 1), emblem.steps[removed].left)
 }
 
@@ -162,10 +164,10 @@ fn attempt(shape: Shape, pose: Pose, radii: [Int]) -> Emblem? {
   figure = shape.animal.figure(pose, shape.plumpness)
   sketch = try Sketch.of(figure)
   full = try Version.of(shape.orient(snap(sketch, radii)), radii)
-  steps = try simplify(full, radii)
+  steps = try simplify(full, radii, shape.kept)
   prove full.shows(figure)
   prove every removed in 0..=steps.size { after(full, steps, removed).shows(figure) } by {
-    steps_show(full, steps, radii, figure, removed)
+    steps_show(full, steps, radii, shape.kept, figure, removed)
   }
 
   Emblem { pose, radii, full, steps, tiny: try tiny_version(shape, sketch, radii) }

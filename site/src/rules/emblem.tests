@@ -2,8 +2,9 @@ import ../geometry/arc { Arc }
 import ./dots { narrowest_gap }
 import ./joining { join }
 import ./pixels { differing_pixels }
-import ./shapes { extreme_shapes, scattered_shapes }
+import ./shapes { every_choice, extreme_shapes, keeping_some, scattered_shapes }
 import ./silhouette { area }
+import ./sketch { Stop }
 
 // Easing ends at rest, so this is what shows that there's an emblem for every setting.
 test "every animal can be drawn at rest, at every plumpness and limit" {
@@ -28,12 +29,14 @@ test "all of an emblem's marks together keep within the limit" (shape: Shape) {
 test "counting pixels agrees that each step changes the silhouette least" {
   set_time_limit(5m)
   posed = Animal.all.map(animal => Shape { animal, pose: [12, -7, 16], plumpness: 9 })
-  emblem = Emblem.of(each(posed + scattered_shapes(1)))
+  shape = each(posed + scattered_shapes(1) + keeping_some(scattered_shapes(1)))
+  emblem = Emblem.of(shape)
   for i, step in emblem.steps {
     before = emblem.simplified(i)
     changed = differing_pixels(before.mark.outlines, step.left.mark.outlines)
     expect step.area.is_near(F64(changed), F64(10 + changed / 100))
     for circle in before.sketch.optional_circles() {
+      if shape.kept.has(circle) { continue }
       other_way = join(before.sketch.without(circle), emblem.radii) else panic("not joined")
       expect changed <= differing_pixels(before.mark.outlines, other_way)
     }
@@ -118,4 +121,33 @@ test "a hare loses its eye before a head circle that changes two square units mo
   faces_right = each(false, true)
   hare = Shape { animal: :hare, pose: [19, 8, -6], plumpness: 20, most_radii: 5, faces_right }
   expect Emblem.of(hare).steps[..2].map(step => step.circle) == ["Eye", "Head"]
+}
+
+// Every choice for each animal at rest, and one choice for each of many settings.
+fn keeping_shapes() -> List<Shape> {
+  Animal.all.flat_map(animal => every_choice(Shape { animal }))
+    + keeping_some(extreme_shapes() + scattered_shapes(2))
+}
+
+test "keeping changes neither the pose, the full mark nor the radii, and leaves a step for the rest" {
+  set_time_limit(5m)
+  shape = each(keeping_shapes())
+  (emblem, plain) = (Emblem.of(shape), Emblem.of(Shape { ..shape, kept: [] }))
+  expect emblem.pose == shape.pose and emblem.radii == plain.radii and emblem.full == plain.full
+  expect (emblem.steps.map(step => step.circle) + shape.kept).sorted() == shape.animal.features()
+  for step in emblem.steps {
+    expect kept_stops(step.left, shape) == kept_stops(plain.full, shape)
+  }
+}
+
+fn kept_stops(version: Version, shape: Shape) -> List<Stop> {
+  version.sketch.stops().filter(stop => stop.peg.part is some(name) and shape.kept.has(name))
+}
+
+test "keeping a lean flamingo's cheek brings its chin before its tail feather" {
+  lean = Shape { plumpness: -20 }
+  usual = Emblem.of(lean).steps.map(step => step.circle)
+  expect usual.filter(name => name is "Chin" | "Tail feather") == ["Tail feather", "Chin"]
+  expect Emblem.of(Shape { ..lean, kept: ["Cheek", "Eye"] }).steps.map(step => step.circle)
+    == ["Hind toe", "Chin", "Tail feather", "Wing", "Raised knee"]
 }

@@ -29,6 +29,26 @@ pub fn scattered_shapes(count: Int) -> List<Shape> {
   shapes
 }
 
+// Each of the 128 ways to keep some of the shape's features.
+pub fn every_choice(shape: Shape) -> List<Shape> {
+  List.filled_by(128, bits => with_choice(shape, bits))
+}
+
+// The same settings, each with some features kept at random.
+pub fn keeping_some(shapes: [Shape]) -> List<Shape> {
+  var dice = random.new(2)
+  shapes.map(shape => with_choice(shape, 1 + dice.below(127)))
+}
+
+fn with_choice(shape: Shape, bits: Int) -> Shape {
+  var kept = List<Text>()
+  for i, feature in shape.animal.features() {
+    if ((bits >> i) & 1) == 1 { kept.push(feature) }
+  }
+
+  Shape { ..shape, kept }
+}
+
 fn shapes_at_rest() -> List<Shape> {
   var shapes = List<Shape>()
   for animal in Animal.all {

@@ -43,36 +43,36 @@ pub spec fn Version.is_drawn_from(self, sketch: Sketch, radii: [Int]) -> Bool {
     and @keeps_to(radii)
 }
 
-// The step removes an optional circle, and removing any other would have changed no less.
-pub spec fn is_gentlest(before: Version, step: Step, radii: [Int]) -> Bool {
-  before.sketch.optional_circles().has(step.circle)
+// The step removes an optional circle that isn't kept, and no other such would have changed less.
+pub spec fn is_gentlest(before: Version, step: Step, radii: [Int], kept: [Text]) -> Bool {
+  before.sketch.removable(kept).has(step.circle)
     and step.left.is_drawn_from(before.sketch.without(step.circle), radii)
     and step.area == changed_area(before.mark.outlines, step.left.mark.outlines)
-    and every other in before.sketch.optional_circles() {
+    and every other in before.sketch.removable(kept) {
       join(before.sketch.without(other), radii) is some(outlines)
         and step.area <= changed_area(before.mark.outlines, outlines)
     }
 }
 
-// Every step from the full version to one with no optional circles. Gives none if some circle
-// can't be removed cleanly, since skipping it would break the order.
-pub fn simplify(full: Version, radii: [Int]) -> List<Step>? {
-  claim if result is some(steps) { are_gentlest(full, steps, radii) }
+// Every step from the full version to one with no optional circles but the kept ones. Gives none if
+// some circle can't be removed cleanly, since skipping it would break the order.
+pub fn simplify(full: Version, radii: [Int], kept: [Text]) -> List<Step>? {
+  claim if result is some(steps) { are_gentlest(full, steps, radii, kept) }
   claim if result is some(steps) {
-    after(full, steps, steps.size).sketch.optional_circles().is_empty()
+    after(full, steps, steps.size).sketch.removable(kept).is_empty()
   }
 
   var steps = List<Step>()
   loop {
     latest = after(full, steps, steps.size)
-    if latest.sketch.optional_circles().is_empty() { return steps }
-    step = try gentlest_step(latest, radii)
+    if latest.sketch.removable(kept).is_empty() { return steps }
+    step = try gentlest_step(latest, radii, kept)
     steps.push(step)
   }
 }
 
-pub spec fn are_gentlest(full: Version, steps: [Step], radii: [Int]) -> Bool {
-  every i in 0..steps.size { is_gentlest(after(full, steps, i), steps[i], radii) }
+pub spec fn are_gentlest(full: Version, steps: [Step], radii: [Int], kept: [Text]) -> Bool {
+  every i in 0..steps.size { is_gentlest(after(full, steps, i), steps[i], radii, kept) }
 }
 
 pub spec fn Version.shows(self, figure: Figure) -> Bool {
@@ -80,11 +80,18 @@ pub spec fn Version.shows(self, figure: Figure) -> Bool {
 }
 
 // However many steps are taken, no peg is added, and only optional ones are lost.
-pub proof fn steps_show(full: Version, steps: [Step], radii: [Int], figure: Figure, count: Int) {
-  require are_gentlest(full, steps, radii), full.shows(figure), 0 <= count <= steps.size
+pub proof fn steps_show(
+  full: Version,
+  steps: [Step],
+  radii: [Int],
+  kept: [Text],
+  figure: Figure,
+  count: Int,
+) {
+  require are_gentlest(full, steps, radii, kept), full.shows(figure), 0 <= count <= steps.size
   claim after(full, steps, count).shows(figure)
 
-  if count > 0 { steps_show(full, steps, radii, figure, count - 1) }
+  if count > 0 { steps_show(full, steps, radii, kept, figure, count - 1) }
 }
 
 // What's left after the first `count` steps.
@@ -92,11 +99,11 @@ pub fn after(full: Version, steps: [Step], count: Int) -> read Version {
   if count == 0 { full } else { steps[count - 1].left }
 }
 
-fn gentlest_step(before: Version, radii: [Int]) -> Step? {
-  claim if result is some(step) { is_gentlest(before, step, radii) }
+fn gentlest_step(before: Version, radii: [Int], kept: [Text]) -> Step? {
+  claim if result is some(step) { is_gentlest(before, step, radii, kept) }
 
   var trials = List<(Text, Area)>()
-  names = before.sketch.optional_circles()
+  names = before.sketch.removable(kept)
   for i, name in names {
     invariant trials.size == i and every j in 0..i {
       trials[j].0 == names[j]
@@ -112,7 +119,7 @@ fn gentlest_step(before: Version, radii: [Int]) -> Step? {
 
   // The proof is much quicker if it settles the choice before it looks at the new version.
   prove every j in 0..names.size { area <= trials[j].1 }
-  prove every other in before.sketch.optional_circles() {
+  prove every other in before.sketch.removable(kept) {
     join(before.sketch.without(other), radii) is some(outlines)
       and area <= changed_area(before.mark.outlines, outlines)
   }

@@ -2,9 +2,9 @@ import ./figure { Bone, Figure, Peg }
 import ./pixels { differing_pixels }
 import ./samples { pear }
 
-fn steps_for(sketch: Sketch, radii: [Int]) -> List<Step> {
+fn steps_for(sketch: Sketch, radii: [Int], kept: [Text] = []) -> List<Step> {
   full = Version.of(sketch, radii) else panic("not drawn")
-  simplify(full, radii) else panic("not simplified")
+  simplify(full, radii, kept) else panic("not simplified")
 }
 
 test "the smallest change goes first, whether it's a hole or an island" {
@@ -33,4 +33,10 @@ test "circles of one size go in the order of what they do to the silhouette" {
   expect (pip.circle, first.circle) == ("Pip", "Upper waist")
   expect changed < differing_pixels(pip.left.mark.outlines, other_way)
   expect first.area.is_near(F64(changed), 10.0)
+}
+
+test "a kept circle is passed over, though it would change the least" {
+  steps = steps_for(pear(), [10, 60, 100, 400, 900], kept: ["Pip", "Upper waist"])
+  expect steps.map(step => step.circle) == ["Lower waist"]
+  expect steps[0].left.sketch.optional_circles() == ["Upper waist", "Pip"]
 }

@@ -97,7 +97,7 @@ pub fn make_room(edit ring: List<Stop>) {
   }
 }
 
-// The names of the circles that simplifying may remove.
+// The names of the circles that simplifying may remove, unless they're kept.
 pub fn Sketch.optional_circles(self) -> List<Text> {
   claim every stop in @stops() {
     if stop.peg.part is some(name) { result.has(name) }
@@ -113,6 +113,14 @@ pub fn Sketch.optional_circles(self) -> List<Text> {
   }
 
   names
+}
+
+pub fn Sketch.removable(self, kept: [Text]) -> List<Text> {
+  claim every name: Text {
+    result.has(name) == (@optional_circles().has(name) and not kept.has(name))
+  }
+
+  @optional_circles().filter(name => not kept.has(name))
 }
 
 // Leaves out an optional circle, and the points and hollows that are part of it.
