@@ -59,5 +59,10 @@ pub fn Animal.features(self) -> List<Text> {
   Map.of(parts, part => (part, true)).keys().sorted()
 }
 
+// Whether the feature is a piece of ink by itself.
+pub fn Animal.stands_apart(self, feature: Str) -> Bool {
+  self == :whale and whale.drops.has(feature)
+}
+
 fn joint(name: Str, low: Str, high: Str) -> Joint { Joint { name, low, high } }
 fn share(setting: Setting) -> F64 { F64(setting) / F64(farthest) }

@@ -5,18 +5,19 @@ import ../drawings/paths { outlines_path }
 import ../rules/dots { narrowest_gap }
 import ../rules/emblem { Emblem, Shape }
 import ../rules/pixels { is_inside }
-import ../rules/shapes { extreme_shapes, scattered_shapes }
+import ../rules/shapes { extreme_shapes, keeping_some, scattered_shapes }
 
 test "a pose is drawn as asked, with no pinch, and with its eye and other holes inside it" {
   set_time_limit(5m)
-  shape = each(extreme_shapes() + scattered_shapes(5))
+  shapes = extreme_shapes() + scattered_shapes(5)
+  shape = each(shapes + keeping_some(shapes))
   emblem = Emblem.of(shape)
-  expect emblem.pose == shape.pose and emblem.steps.size == 7
+  expect emblem.pose == shape.pose and emblem.steps.size == 7 - shape.kept.size
   full = emblem.full.mark.outlines
   expect is_inside(full[0], full[full.size - 1][0].center)
 
   // Simplifying can shrink a head before it removes the eye.
-  for removed in 0..=7 {
+  for removed in 0..=emblem.steps.size {
     version = emblem.simplified(removed)
     outlines = version.mark.outlines
     expect narrowest_gap(outlines) >= 6.0

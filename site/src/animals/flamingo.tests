@@ -3,7 +3,7 @@ import ../drawings/paths { outlines_path }
 import ../drawings/reading { radii_in, read_outlines }
 import ../rules/emblem { Emblem, Shape, loosest_limit, tightest_limit }
 import ../rules/joining { join }
-import ../rules/shapes { extreme_shapes, scattered_shapes }
+import ../rules/shapes { every_choice, extreme_shapes, keeping_some, scattered_shapes }
 import ../rules/sketch { Sketch }
 import ../rules/snapping { snap }
 import ../steps { shown_path }
@@ -11,6 +11,7 @@ import ./animal { farthest }
 import ./leg { shin_and_foot, standing_leg }
 
 // No slider of the pose moves the standing leg, so this has every plumpness and limit in one pose.
+// Each comes with nothing kept, and again with something.
 fn flamingos() -> List<Shape> {
   var shapes = (extreme_shapes() + scattered_shapes(5)).filter(shape => shape.animal == :flamingo)
   for plumpness in -farthest..=farthest {
@@ -19,7 +20,7 @@ fn flamingos() -> List<Shape> {
     }
   }
 
-  shapes
+  shapes + keeping_some(shapes) + every_choice(Shape { pose: [0, 0, -farthest] })
 }
 
 test "moving Simplicity takes no bite out of the shin" with test_tabs {
@@ -79,7 +80,9 @@ fn expect_sturdy_leg(path: Str, shape: Shape) {
   top = levels[0].y
   (knee, shin, foot) = (levels[800 - top], levels[900 - top], levels[960 - top])
   expect shin.width() + 5.0 < knee.width() < 55.0
-  expect shin.front - foot.front > 50.0 and foot.back - shin.back < 10.0
+  (ahead, behind) = (shin.front - foot.front, foot.back - shin.back)
+  expect ahead > 50.0
+  expect if shape.kept.has("Hind toe") { 10.0 < behind < ahead } else { behind < 10.0 }
 }
 
 test "the tiny mark is one piece, and stands on a leg that's at least 36 units wide"
@@ -116,7 +119,7 @@ test "every tiny flamingo has a sturdy leg, however little the rest of it can be
   // A beak that's close to the neck can call for any of these, in a pose that isn't tried here.
   sketch = Sketch.of(shape.animal.figure(shape.pose, shape.plumpness)) else panic("no sketch")
   for thickening in [8.0, 5.0, 2.0] {
-    bare = snap(sketch, emblem.radii, thickening: thickening).bare()
+    bare = snap(sketch, emblem.radii, thickening: thickening).bare(shape.kept)
     outlines = join(bare, emblem.radii) else panic("not joined")
     expect_sturdy_leg(outlines_path(outlines), Shape { ..shape, faces_right: false })
   }

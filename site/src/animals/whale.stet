@@ -1,5 +1,8 @@
 import ../rules/figure { Bone, Figure, Peg }
 
+// These features stand apart from the body.
+pub const drops: List<Text> = ["Back drop", "Front drop"]
+
 // A whale with its flukes in the air, facing left. Each parameter runs from -1 to 1.
 pub fn figure(breach: F64, lift: F64, paddle: F64, plump: F64) -> Figure {
   body = Bone {}.hinge(400, 520, 20 * breach)

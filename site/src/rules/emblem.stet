@@ -4,6 +4,7 @@ import ./figure { Figure, Role }
 import ./joining { join }
 import ./points { are_named_by, are_points_of, points_are_named }
 import ./radii { choose_radii }
+import ./silhouette { is_one_piece }
 import ./simplifying {
   Step, Version, after, are_gentlest, can_be_drawn, is_gentlest, simplify, steps_show,
 }
@@ -27,6 +28,24 @@ pub data Shape {
   most_radii: RadiusLimit = 6,
   faces_right: Bool = false,
   kept: List<Text> = [],
+}
+
+// The tiny mark is one piece, so it can't have a kept feature that stands apart.
+pub fn Shape.left_out_of_tiny(self) -> List<Text> {
+  claim every name: Text {
+    result.has(name) == (@kept.has(name) and not @kept_in_tiny().has(name))
+  }
+
+  @kept.filter(name => @animal.stands_apart(name))
+}
+
+fn Shape.kept_in_tiny(self) -> List<Text> {
+  claim every name: Text {
+    result.has(name)
+      == (@kept.has(name) and not (@animal == :whale and name is "Back drop" | "Front drop"))
+  }
+
+  @kept.filter(name => not @animal.stands_apart(name))
 }
 
 // A shape at every degree of simplicity. `pose` is the pose that was drawn.
@@ -68,11 +87,16 @@ pub spec fn Emblem.keeps_rules(self, shape: Shape) -> Bool {
     and is_tiny(@tiny, sketch, shape, @radii)
 }
 
-// The version is one piece, has no optional circles, and is drawn from the sketch made as much
-// thicker as the rules allow. The amounts are written out, so that `thickenings` is held to them.
+// The version is one piece, has no optional circles but the kept ones, and is drawn from the sketch
+// made as much thicker as the rules allow. The amounts are written out, so that `thickenings` is
+// held to them.
 spec fn is_tiny(version: Version, sketch: Sketch, shape: Shape, radii: [Int]) -> Bool {
   amounts = [2.0, 5.0, 8.0, 11.0]
-  version.mark.outlines.size == 1 and version.sketch.is_bare() and any thickening in amounts {
+  has_just_the_kept = every role: Role {
+    version.sketch.has(role) == (sketch.has(role) and role.stays(shape.kept_in_tiny()))
+  }
+
+  is_one_piece(version.mark.outlines) and has_just_the_kept and any thickening in amounts {
     version.is_drawn_from(thickened(sketch, shape, radii, thickening), radii)
       and every bolder in amounts {
         if bolder > thickening {
@@ -83,11 +107,11 @@ spec fn is_tiny(version: Version, sketch: Sketch, shape: Shape, radii: [Int]) ->
 }
 
 spec fn thickened(sketch: Sketch, shape: Shape, radii: [Int], thickening: F64) -> Sketch {
-  as_chosen(snap(sketch, radii, thickening: thickening).bare(), shape)
+  as_chosen(snap(sketch, radii, thickening: thickening).bare(shape.kept_in_tiny()), shape)
 }
 
 spec fn could_be_tiny(sketch: Sketch, radii: [Int]) -> Bool {
-  can_be_drawn(sketch, radii) and join(sketch, radii) is some(outlines) and outlines.size == 1
+  can_be_drawn(sketch, radii) and join(sketch, radii) is some(outlines) and is_one_piece(outlines)
 }
 
 // The animals are written facing left.
@@ -173,25 +197,21 @@ fn attempt(shape: Shape, pose: Pose, radii: [Int]) -> Emblem? {
   Emblem { pose, radii, full, steps, tiny: try tiny_version(shape, sketch, radii) }
 }
 
-// This has no optional circles, and is as much bolder as it can be without a pinch. A part that's
-// one circle wide grows only if a larger radius is near on the list.
+// This has no optional circles but the kept ones, and is as much bolder as it can be without a
+// pinch. A part that's one circle wide grows only if a larger radius is near on the list.
 fn tiny_version(shape: Shape, sketch: Sketch, radii: [Int]) -> Version? {
   require not radii.has(0)
   claim if result is some(version) { is_tiny(version, sketch, shape, radii) }
-  claim if result is some(version) {
-    are_points_of(version.mark.corners, version.sketch) and every role: Role {
-      version.sketch.has(role) == (sketch.has(role) and role.part is none)
-    }
-  }
+  claim if result is some(version) { are_points_of(version.mark.corners, version.sketch) }
 
   for i, thickening in thickenings {
     invariant every j in 0..i {
       not could_be_tiny(thickened(sketch, shape, radii, thickenings[j]), radii)
     }
 
-    bare = snap(sketch, radii, thickening: thickening).bare()
+    bare = snap(sketch, radii, thickening: thickening).bare(shape.kept_in_tiny())
     version = Version.of(shape.orient(bare), radii) else continue
-    if version.mark.outlines.size == 1 { return version }
+    if is_one_piece(version.mark.outlines) { return version }
   }
 
   none

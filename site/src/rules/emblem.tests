@@ -1,7 +1,7 @@
 import ../geometry/arc { Arc }
 import ./dots { narrowest_gap }
 import ./joining { join }
-import ./pixels { differing_pixels }
+import ./pixels { differing_pixels, is_inside }
 import ./shapes { every_choice, extreme_shapes, keeping_some, scattered_shapes }
 import ./silhouette { area }
 import ./sketch { Stop }
@@ -54,18 +54,20 @@ test "the tiny mark is one piece, with no optional circles, and is bolder" {
 test "the whale's tiny mark is thickened by 11 units, and covers 8.3% more" {
   whale = Emblem.of(Shape { animal: :whale })
   sketch = Sketch.of(Animal.whale.figure([0, 0, 0], 0)) else panic("no sketch")
-  expect whale.tiny.sketch == snap(sketch, whale.radii, thickening: 11.0).bare()
+  expect whale.tiny.sketch == snap(sketch, whale.radii, thickening: 11.0).bare([])
   gain = area(whale.tiny.mark.outlines) / area(whale.simplified(7).mark.outlines) - 1.0
   expect (100.0 * gain).is_near(8.3, 0.1)
 }
 
 test "dots along the outline agree that a bolder tiny mark would be pinched" {
   set_time_limit(5m)
-  shape = each(extreme_shapes() + scattered_shapes(5))
+  shapes = extreme_shapes() + scattered_shapes(5)
+  shape = each(shapes + keeping_some(shapes))
   emblem = Emblem.of(shape)
   sketch = Sketch.of(shape.animal.figure(emblem.pose, shape.plumpness)) else panic("no sketch")
   for thickening in [11.0, 8.0, 5.0, 2.0] {
-    bare = shape.orient(snap(sketch, emblem.radii, thickening: thickening).bare())
+    bare =
+      shape.orient(snap(sketch, emblem.radii, thickening: thickening).bare(shape.kept_in_tiny()))
     if bare == emblem.tiny.sketch { return }
 
     // The rule asks for 6 units, and its check errs toward a pinch by up to one more.
@@ -150,4 +152,21 @@ test "keeping a lean flamingo's cheek brings its chin before its tail feather" {
   expect usual.filter(name => name is "Chin" | "Tail feather") == ["Tail feather", "Chin"]
   expect Emblem.of(Shape { ..lean, kept: ["Cheek", "Eye"] }).steps.map(step => step.circle)
     == ["Hind toe", "Chin", "Tail feather", "Wing", "Raised knee"]
+}
+
+test "the tiny mark is one piece with the kept features, and covers more than the mark with those" {
+  set_time_limit(5m)
+  shape = each(keeping_shapes())
+  emblem = Emblem.of(shape)
+  (tiny, simplest) = (emblem.tiny, emblem.simplified(emblem.steps.size))
+  expect tiny.sketch.optional_circles().sorted()
+    == shape.kept.filter(name => not name.ends_with(" drop"))
+  expect narrowest_gap(tiny.mark.outlines) >= 6.0
+  for hole in tiny.mark.outlines[1..] {
+    expect is_inside(tiny.mark.outlines[0], hole[0].point(0.0))
+      and emblem.full.mark.outlines.has(hole)
+  }
+
+  same_features = simplest.sketch.without("Back drop").without("Front drop")
+  expect area(tiny.mark.outlines) > area(join(same_features, emblem.radii) else panic("not joined"))
 }

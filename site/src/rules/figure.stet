@@ -24,13 +24,18 @@ pub spec fn Peg.role(self) -> Role {
   Role { name: @name, part: @part, is_point: @circle.radius == 0.0 }
 }
 
+// The peg isn't optional, or is part of a feature that's kept.
+pub spec fn Role.stays(self, kept: [Text]) -> Bool {
+  if @part is some(name) { kept.has(name) } else { true }
+}
+
 // Lets simplifying remove this circle.
 pub fn Peg.optional(self) -> Peg { @part_of(@name) }
 
 // Ties a point or a hollow to the optional circle that it shapes, as a toe is tied to its knee.
 pub fn Peg.part_of(self, circle: Str) -> Peg { Peg { ..self, part: circle } }
 
-// The pegs of each outline, in clockwise order.
+// The pegs of each outline, in clockwise order. The body's outline comes first.
 pub data Figure { rings: List<List<Peg>> }
 
 pub spec fn Figure.has(self, role: Role) -> Bool {

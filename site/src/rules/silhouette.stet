@@ -16,6 +16,15 @@ pub fn changed_area(before: [List<Arc>], after: [List<Arc>]) -> Area {
   enclosed_area(first.filter(arc => not second.has(arc)) + second.filter(arc => not first.has(arc)))
 }
 
+// Whether every outline after the first is a hole in it. They mustn't cross each other.
+pub fn is_one_piece(outlines: [List<Arc>]) -> Bool {
+  if outlines.size <= 1 { return outlines.size == 1 }
+
+  // A hole takes its area away. An island adds its own, even if it's inside a hole.
+  holes = outlines[1..].sum(hole => F64(enclosed_area(hole)))
+  area(outlines).is_near(enclosed_area(outlines[0]) - holes, 1.0)
+}
+
 // Cuts the shape into level bands. From left to right, the edges that go through a band take turns
 // to enter the shape and to leave it.
 fn enclosed_area(arcs: [Arc]) -> Area {

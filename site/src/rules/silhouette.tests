@@ -85,3 +85,10 @@ fn turned(outlines: [List<Arc>], angle: F64) -> List<List<Arc>> {
     start: arc.start + angle,
   }))
 }
+
+test "holes leave a shape in one piece, but an island doesn't, even in a hole" {
+  (plate, hole, crumb) = (disc(0.0, 200), disc(0.0, 50), disc(0.0, 1))
+  expect is_one_piece([plate]) and is_one_piece([plate, hole, disc(100.0, 1)])
+  expect not is_one_piece([plate, disc(300.0, 1)]) and not is_one_piece([plate, hole, crumb])
+  expect not is_one_piece([plate, hole, disc(300.0, 50)]) and not is_one_piece([])
+}

@@ -144,24 +144,16 @@ pub fn Sketch.without(self, circle: Str) -> Sketch {
   Sketch { rings: rings.filter(ring => not ring.is_empty()) }
 }
 
-// Leaves out every optional circle.
-pub fn Sketch.bare(self) -> Sketch {
-  claim result.is_bare()
-  claim every role: Role { result.has(role) == (@has(role) and role.part is none) }
+// Leaves out every optional circle that isn't kept.
+pub fn Sketch.bare(self, kept: [Text]) -> Sketch {
+  claim every role: Role { result.has(role) == (@has(role) and role.stays(kept)) }
 
-  rings = @rings.map(ring => ring.filter(stop => stop.peg.part is none))
+  rings = @rings.map(ring => ring.filter(stop => stop.peg.part is not some(name) or kept.has(name)))
   Sketch { rings: rings.filter(ring => not ring.is_empty()) }
-}
-
-pub spec fn Sketch.is_bare(self) -> Bool {
-  every ring in @rings {
-    every stop in ring { stop.peg.part is none }
-  }
 }
 
 // The same sketch, facing the other way. Each ring still runs clockwise from the same first peg.
 pub fn Sketch.mirrored(self) -> Sketch {
-  claim if @is_bare() { result.is_bare() }
   claim every role: Role { result.has(role) == @has(role) }
 
   Sketch { rings: @rings.map(mirrored_ring) }

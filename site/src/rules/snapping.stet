@@ -8,13 +8,18 @@ import ./sketch { Sketch, Stop, are_alike, make_room }
 // This holds a circle back from sliding far for little gain.
 const stiffness = 0.08
 
-// `thickening` also pushes the whole outline outward by that many units, or more where a peg asks.
+// `thickening` also pushes the body's outline outward by that many units, or more where a peg asks.
+// It leaves holes alone, since a larger one would take ink away and a smaller one would fill in.
 pub fn snap(sketch: Sketch, radii: [Int], thickening: F64 = 0.0) -> Sketch {
   claim if not radii.has(0) {
     every role: Role { result.has(role) == sketch.has(role) }
   }
 
-  Sketch { rings: sketch.rings.map(ring => snap_ring(ring, radii, thickening)) }
+  rings = List.filled_by(
+    sketch.rings.size,
+    i => snap_ring(sketch.rings[i], radii, if i == 0 { thickening } else { 0.0 }),
+  )
+  Sketch { rings }
 }
 
 fn snap_ring(ring: [Stop], radii: [Int], thickening: F64) -> List<Stop> {

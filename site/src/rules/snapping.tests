@@ -31,3 +31,8 @@ test "a peg can ask for more thickening than the rest, but gets none in a mark t
   expect waist.peg.circle == snap(pear(), radii, thickening: at_waist).stops()[1].peg.circle
   expect stalk == snap(pear(), radii, thickening: thickening).stops()[0]
 }
+
+test "thickening leaves a hole as it is, though a larger radius is near" {
+  radii = [10, 20, 60, 100]
+  expect snap(pear(), radii, thickening: 11.0).rings[1] == snap(pear(), radii).rings[1]
+}
