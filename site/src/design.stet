@@ -28,6 +28,26 @@ pub data Design {
   club: Text = "",
 }
 
+// How far Simplicity goes, which is a step for each feature that isn't kept.
+pub fn Design.last_step(self) -> Int { simplest - @shape.kept.size }
+
+// Keeps those of these features that the animal has, and no others.
+pub fn Design.keep_only(edit self, take wanted: List<Text>) {
+  claim every name: Text {
+    @shape.kept.has(name) == (wanted.has(name) and @shape.animal.features().has(name))
+  }
+
+  claim @simplicity == min(old @simplicity, @last_step())
+  claim identical(self, Design {
+    ..old self,
+    shape: Shape { ..old @shape, kept: @shape.kept },
+    simplicity: @simplicity,
+  })
+
+  @shape.kept = @shape.animal.features().filter(feature => wanted.has(feature))
+  @simplicity = min(@simplicity, @last_step())
+}
+
 // The club's name, or one to be going on with.
 pub fn Design.title(self) -> Text {
   // These can be pasted in, and would make an SVG file unreadable.

@@ -6,7 +6,12 @@ import ./rules/emblem { RadiusLimit, Shape }
 pub fn link_to(design: Design) -> Href {
   (shape, pose) = (design.shape, design.shape.pose)
   facing = if shape.faces_right { "right" } else { "left" }
-  "?animal={shape.animal.name}&a={pose[0]}&b={pose[1]}&c={pose[2]}&plump={shape.plumpness}&simple={design.simplicity}&radii={shape.most_radii}&facing={facing}&ink={design.ink.name}&club={design.club}"
+  link: Href = "?animal={shape.animal.name}&a={pose[0]}&b={pose[1]}&c={pose[2]}&plump={shape.plumpness}&simple={design.simplicity}&radii={shape.most_radii}&facing={facing}&ink={design.ink.name}&club={design.club}"
+  if shape.kept.is_empty() {
+    link
+  } else {
+    "{link}&keep={shape.kept.map(name => in_link(name)).join(",")}"
+  }
 }
 
 // A link may have been cut short or edited by hand. Whatever can't be read gets its usual value.
@@ -20,13 +25,20 @@ pub fn read_link(query: fn(Str) -> Text?) -> Design {
     faces_right: query("facing") == "right",
   }
 
-  Design {
+  var design = Design {
     shape,
     simplicity: Simplicity.of(number(query("simple"))) else usual.simplicity,
     ink: Ink.from_name(query("ink") else "") else usual.ink,
     club: shortened(query("club") else ""),
   }
+
+  listed = query("keep") else ""
+  names = listed.split(',').list()
+  design.keep_only(shape.animal.features().filter(feature => names.has(in_link(feature))))
+  design
 }
+
+fn in_link(feature: Str) -> Text { feature.lower_ascii().replace(" ", "-") }
 
 fn shortened(name: Str) -> Text {
   var kept = ""

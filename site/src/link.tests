@@ -1,5 +1,5 @@
 import test_tabs { BrowserTab, css, open_blank_tab, open_tab, wait }
-import ./steps { path_for, shown_path }
+import ./steps { path_for, shown_path, simplicity_reading, steps_shown }
 
 with test_tabs
 
@@ -113,4 +113,37 @@ test "the bare address starts afresh, whatever was designed before" {
   tab.close()
   fresh = open_tab("/")
   expect shown_path(fresh) == path_for(Shape {}) and fresh.value("Name") == ""
+}
+
+test "a link's features may be repeated, out of order or another animal's" {
+  tab = open_tab(
+    each(
+      "/?animal=fox&keep=tail-tag,wing,eye,eye&simple=7",
+      "/?animal=fox&keep=eye%2Ctail-tag&simple=6",
+      "/?animal=fox&keep=%FF,eye,,tail-tag,nose,hoc&simple=5",
+    )
+  )
+  expect simplicity_reading(tab) == "5 of 5 removed"
+  expect steps_shown(tab) == ["Muzzle", "Flick", "Inner ear", "Hock", "Bib"]
+  expect shown_path(tab) == path_for(Shape { animal: :fox, kept: ["Eye", "Tail tag"] }, removed: 5)
+  tab.click("Copy link")
+  expect (tab.copied() else "").ends_with(
+    "/?animal=fox&a=0&b=0&c=0&plump=0&simple=5&radii=6&facing=left&ink=coral&club=&keep=eye%2Ctail-tag"
+  )
+}
+
+test "each feature's name in the address is in lower case, with hyphens for spaces" {
+  keep = "eye%2Cfar-inner-ear%2Chead%2Cinner-ear%2Cknee%2Cscut%2Cthigh"
+  tab = open_tab("/?animal=hare&club=R%26D&keep={keep}")
+  expect tab.address().ends_with("&club=R%26D&keep={keep}") and steps_shown(tab).is_empty()
+}
+
+test "another animal keeps the features that it has too, and a surprise or a reset keeps them all" {
+  tab = open_tab("/?animal=hare&keep=eye,inner-ear,scut")
+  tab.click("Fox")
+  expect tab.address().ends_with("&keep=eye%2Cinner-ear")
+  for button in ["Whale", "Surprise me", "Reset", "Hare"] {
+    tab.click(button)
+    expect tab.address().ends_with("&keep=eye") and simplicity_reading(tab) == "0 of 6 removed"
+  }
 }

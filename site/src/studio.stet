@@ -1,7 +1,7 @@
 // The page's state: the design, and the marks that follow from it.
 import router
 import extra/undo { History }
-import ./animals/animal { Pose, Setting, farthest }
+import ./animals/animal { Animal, Pose, Setting, farthest }
 import ./design { Design }
 import ./drawings/frame { Frame }
 import ./link { link_to, read_link }
@@ -64,6 +64,14 @@ pub fn step_forward() {
   @settled = @chosen
 }
 
+// A feature stays kept if this animal has one of the same name.
+pub fn choose_animal(animal: Animal) {
+  change(it => {
+    it.shape.animal = animal
+    it.keep_only(it.shape.kept)
+  })
+}
+
 // Tries another pose and build for the same animal.
 pub fn shuffle() {
   pose: Pose = [any_setting(), any_setting(), any_setting()]
@@ -74,7 +82,12 @@ pub fn shuffle() {
 // Puts the sliders back, and keeps the other choices.
 pub fn reset_sliders() {
   change(it => {
-    it.shape = Shape { animal: it.shape.animal, faces_right: it.shape.faces_right }
+    it.shape = Shape {
+      animal: it.shape.animal,
+      faces_right: it.shape.faces_right,
+      kept: it.shape.kept,
+    }
+
     it.simplicity = 0
   })
 }

@@ -1,11 +1,13 @@
 import ../animals/animal { Animal, Setting, farthest }
-import ../design { Ink, longest_name, simplest }
+import ../design { Ink, longest_name }
 import ../drawings/frame { Frame }
 import ../drawings/solid { Solid }
 import ../rules/emblem { Emblem, Shape, loosest_limit, tightest_limit }
 import ../studio
 
 pub view Controls() {
+  live last_step = studio.chosen.last_step()
+
   <aside aria-label="Controls">
     <div class="animals" role="group" aria-label="Animal">
       for animal in Animal.all { <AnimalButton animal={animal}/> }
@@ -44,9 +46,15 @@ pub view Controls() {
       />
       <Slider
         label="Simplicity"
-        reading="{studio.chosen.simplicity} of {simplest} removed"
+        reading={
+          if @last_step == 0 {
+            "all kept"
+          } else {
+            "{studio.chosen.simplicity} of {@last_step} removed"
+          }
+        }
         low={0}
-        high={simplest}
+        high={@last_step}
         position={studio.chosen.simplicity}
         on.slide={studio.preview(it => it.simplicity = value)}
       />
@@ -91,7 +99,7 @@ view AnimalButton(animal: Animal) {
   <button
     class="plain"
     aria-pressed={studio.shape.animal == animal}
-    on.click={studio.change(it => it.shape.animal = animal)}
+    on.click={studio.choose_animal(animal)}
   >
     <span aria-hidden="true">
       <Solid mark={@mark} frame={Frame.snug(@mark)} color="currentColor" label={animal.label}/>
@@ -108,6 +116,7 @@ view Slider(label: Str, reading: Str, low: Int, high: Int, position: Int, on.sli
       type="range"
       aria-label={label}
       aria-valuetext={reading}
+      disabled={low == high}
       min={low}
       max={high}
       value={position}

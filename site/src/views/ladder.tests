@@ -2,7 +2,7 @@ import test_tabs { css, open_tab }
 import ../drawings/reading { read_outlines }
 import ../rules/emblem { Emblem, Shape }
 import ../rules/pixels { differing_pixels }
-import ../steps { shown_path }
+import ../steps { shown_path, simplicity_reading, steps_shown }
 
 with test_tabs
 
@@ -37,4 +37,24 @@ test "a step colors the difference between its mark and the one just before" {
   before = shown_path(tab)
   tab.type("Simplicity", "5")
   expect tab.attribute(css(".ladder [aria-pressed=true] .changed"), "d") == before + shown_path(tab)
+}
+
+test "the steps are measured with the kept features in place" {
+  tab = open_tab("/?animal=flamingo&plump=-20")
+  (full, radii) = (shown_path(tab), tab.texts(css(".radii b")))
+  expect steps_shown(tab)[3..5] == ["Tail feather", "Chin"]
+  expect tab.texts(css(".ladder small"))[4] == "1.8%"
+
+  tab.visit("/?animal=flamingo&plump=-20&keep=cheek,eye")
+  expect steps_shown(tab) == ["Hind toe", "Chin", "Tail feather", "Wing", "Raised knee"]
+  expect tab.texts(css(".ladder small"))[1] == "0.5%"
+  expect shown_path(tab) == full and tab.texts(css(".radii b")) == radii
+}
+
+test "with every feature kept, there's only the full mark, and Simplicity is disabled" {
+  tab = open_tab("/?keep=cheek,chin,eye,hind-toe,raised-knee,tail-feather,wing&simple=3")
+  expect tab.texts(css(".ladder span")) == ["Every circle"]
+  expect tab.is_disabled("Simplicity") and simplicity_reading(tab) == "all kept"
+  tab.click("Fox")
+  expect not tab.is_disabled("Simplicity") and simplicity_reading(tab) == "0 of 6 removed"
 }
