@@ -64,6 +64,11 @@ pub fn step_forward() {
   @settled = @chosen
 }
 
+pub fn toggle(feature: Str) {
+  others = @chosen.shape.kept.filter(name => name != feature)
+  change(it => it.keep_only(if it.shape.kept.has(feature) { others } else { others + [feature] }))
+}
+
 // A feature stays kept if this animal has one of the same name.
 pub fn choose_animal(animal: Animal) {
   change(it => {

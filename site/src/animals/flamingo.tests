@@ -1,13 +1,13 @@
 import test_tabs { BrowserTab, css, open_tab }
 import ../drawings/paths { outlines_path }
-import ../drawings/reading { radii_in, read_outlines }
+import ../drawings/reading { corners_in, radii_in, read_outlines }
 import ../rules/emblem { Emblem, Shape, loosest_limit, tightest_limit }
 import ../rules/joining { join }
 import ../rules/shapes { every_choice, extreme_shapes, keeping_some, scattered_shapes }
 import ../rules/sketch { Sketch }
 import ../rules/snapping { snap }
 import ../steps { shown_path }
-import ./animal { farthest }
+import ./animal { Animal, farthest }
 import ./leg { shin_and_foot, standing_leg }
 
 // No slider of the pose moves the standing leg, so this has every plumpness and limit in one pose.
@@ -108,6 +108,21 @@ test "the tiny mark's leg needs no radius of its own, even with the dial at four
   }
 
   expect radii_in(paths).size <= 4 and tab.count(css("#mark .note")) == 0
+}
+
+test "with everything kept, the tiny mark has a raised leg and two holes, within the dial"
+    with test_tabs {
+  set_time_limit(2m)
+  tab = open_tab("/?animal=flamingo&a=20&b=-20&c=20&plump=20&radii=4&facing=right")
+  for feature in Animal.flamingo.features() { tab.click(feature) }
+  expect tab.is_disabled("Simplicity") and tab.is_visible("all kept")
+  expect tab.texts(css(".ladder span")) == ["Every circle"]
+
+  // The raised leg has a toe and a crook, and the full mark has no corner that this one lacks.
+  tiny = tiny_path(tab)
+  expect read_outlines(tiny).size == 3 and corners_in(tiny).size == 9
+  expect_sturdy_leg(tiny, Shape { plumpness: 20, faces_right: true, kept: ["Hind toe"] })
+  expect radii_in(tiny + shown_path(tab)).size <= 4 and tab.count(css("#mark .note")) == 0
 }
 
 test "every tiny flamingo has a sturdy leg, however little the rest of it can be thickened" {

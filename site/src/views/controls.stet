@@ -4,6 +4,7 @@ import ../drawings/frame { Frame }
 import ../drawings/solid { Solid }
 import ../rules/emblem { Emblem, Shape, loosest_limit, tightest_limit }
 import ../studio
+import ./keep { Keep }
 
 pub view Controls() {
   live last_step = studio.chosen.last_step()
@@ -58,6 +59,7 @@ pub view Controls() {
         position={studio.chosen.simplicity}
         on.slide={studio.preview(it => it.simplicity = value)}
       />
+      <Keep/>
       <Slider
         label="Radii"
         reading="at most {studio.shape.most_radii}"

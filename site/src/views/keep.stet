@@ -1,0 +1,44 @@
+// A toggle for each feature, with a picture of where it is.
+import icons { Icon }
+import ../drawings/frame { Frame }
+import ../drawings/paths { outlines_path }
+import ../drawings/spots { ring_round }
+import ../rules/emblem { Emblem, Shape }
+import ../rules/joining { join }
+import ../studio
+
+pub view Keep() {
+  // The pictures are of the animal at rest, so that moving a slider doesn't redraw them.
+  live at_rest = Shape { animal: studio.shape.animal, faces_right: studio.shape.faces_right }
+  live emblem = Emblem.of(@at_rest)
+
+  <fieldset class="keep">
+    <legend>"Keep"</legend>
+    for feature in @at_rest.animal.features() {
+      is_kept = studio.shape.kept.has(feature)
+      <button class="plain" aria-pressed={is_kept} on.click={studio.toggle(feature)}>
+        <Picture emblem={@emblem} feature={feature}/>
+        <span>{feature}</span>
+        if is_kept { <span class="tick"><Icon name={icons.check}/></span> }
+      </button>
+    }
+  </fieldset>
+}
+
+view Picture(emblem: Emblem, feature: Str) {
+  whole = outlines_path(emblem.full.mark.outlines)
+  without = join(emblem.full.sketch.without(feature), emblem.radii) else panic("not joined")
+  ring = ring_round(feature, emblem.full.sketch)
+
+  <svg
+    class="picture"
+    viewBox={Frame.snug(emblem.full.mark).view_box()}
+    fill-rule="evenodd"
+    aria-hidden="true"
+  >
+    <path class="body" d={whole}/>
+    // Two shapes in one even-odd path leave ink just where they differ.
+    <path class="feature" d={whole + outlines_path(without)}/>
+    <circle cx={ring.center.x.round()} cy={ring.center.y.round()} r={ring.radius.round()}/>
+  </svg>
+}

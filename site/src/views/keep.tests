@@ -1,0 +1,82 @@
+import test_tabs { BrowserTab, css, open_tab, role }
+import ../drawings/reading { read_outlines }
+import ../steps { path_for, shown_path, simplicity_reading, steps_shown }
+
+with test_tabs
+
+fn kept(tab: BrowserTab) -> List<Text> { tab.texts(css(".keep [aria-pressed=true]")) }
+
+test "each animal has a toggle for each feature, in alphabetical order, and all start off" {
+  (animal, names) = each(
+    ("flamingo", "Cheek, Chin, Eye, Hind toe, Raised knee, Tail feather, Wing"),
+    ("fox", "Bib, Eye, Flick, Hock, Inner ear, Muzzle, Tail tag"),
+    ("whale", "Back drop, Eye, Flipper, Front drop, Left lobe, Right lobe, Smile"),
+    ("hare", "Eye, Far inner ear, Head, Inner ear, Knee, Scut, Thigh"),
+  )
+  tab = open_tab("/?animal={animal}")
+  expect tab.texts(role(:group, "Keep")).size == 1
+  expect tab.texts(css(".keep [aria-pressed=false]")).join(", ") == names
+}
+
+test "a flamingo that keeps its eye has six steps, and one hole at the end of them" {
+  tab = open_tab("/?animal=flamingo")
+  pictures = tab.attribute(css(".animals button:first-child path"), "d")
+  tab.click("Eye")
+  expect kept(tab) == ["Eye"] and tab.address().ends_with("&keep=eye")
+  expect steps_shown(tab) == ["Hind toe", "Cheek", "Chin", "Tail feather", "Wing", "Raised knee"]
+
+  tab.type("Simplicity", "6")
+  expect simplicity_reading(tab) == "6 of 6 removed"
+  eye = read_outlines(path_for(Shape {}))[2]
+  for place in ["#mark path", "#badge path[fill-rule]", "#tiny-mark [role=img] path"] {
+    expect read_outlines(tab.attribute(css(place), "d") else "")[1..] == [eye]
+  }
+
+  expect tab.count(css("#construction path[d='{shown_path(tab)}']")) == 1
+  expect tab.attribute(css(".animals button:first-child path"), "d") == pictures
+}
+
+test "a toggle and the move of Simplicity that it causes are one step to undo" {
+  tab = open_tab("/?animal=hare&simple=7")
+
+  // Only a real browser holds a slider's value within its old range, and measuring brings one in.
+  expect tab.bounding_box("Simplicity").width > 0.0
+  tab.click("Scut")
+  expect simplicity_reading(tab) == "6 of 6 removed" and tab.value("Simplicity") == "6"
+  tab.click("Undo")
+  expect simplicity_reading(tab) == "7 of 7 removed" and tab.value("Simplicity") == "7"
+  expect kept(tab).is_empty() and not tab.address().contains("keep") and tab.is_disabled("Undo")
+  tab.click("Redo")
+  expect kept(tab) == ["Scut"]
+  tab.click("Scut")
+  expect simplicity_reading(tab) == "6 of 7 removed" and tab.value("Simplicity") == "6"
+}
+
+test "a toggle leaves Simplicity alone if there are steps enough, and works by keyboard" {
+  tab = open_tab("/?animal=fox&simple=3&keep=tail-tag")
+  tab.press_in("Simplicity", "tab")
+  tab.press("space")
+  expect kept(tab) == ["Bib", "Tail tag"] and simplicity_reading(tab) == "3 of 5 removed"
+  expect tab.is_focused("Bib") and tab.address().ends_with("&keep=bib%2Ctail-tag")
+}
+
+test "the toggles follow a link, and then the animal" {
+  tab = open_tab("/?animal=hare&keep=eye,inner-ear,scut,wing")
+  expect kept(tab) == ["Eye", "Inner ear", "Scut"]
+  tab.click("Fox")
+  expect kept(tab) == ["Eye", "Inner ear"]
+  for button in ["Whale", "Surprise me", "Reset"] {
+    tab.click(button)
+    expect kept(tab) == ["Eye"]
+  }
+}
+
+test "a toggle's picture rings its feature, and colors what removing it would change" {
+  tab = open_tab("/?animal=whale&a=20&simple=7&facing=right")
+
+  // The whale's eye is written at (300, 510), which is (700, 510) once it's turned round.
+  expect tab.count(css(".keep button:nth-of-type(2) circle[cx='700'][cy='510']")) == 1
+  at_rest = Shape { animal: :whale, faces_right: true }
+  expect tab.attribute(css(".keep button:nth-of-type(2) .feature"), "d")
+    == path_for(at_rest) + path_for(at_rest, removed: 1)
+}
