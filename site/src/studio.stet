@@ -24,6 +24,9 @@ pub live version = @drawn.simplified(@chosen.simplicity)
 // Framing the full mark keeps the picture still while it's simplified.
 pub live stage = Frame.around(@drawn.full.mark.arcs(), 0.135)
 
+// The feature whose toggle has the pointer or the focus.
+pub var pointed_out: Text? = none
+
 // The address is the only place where a design is kept, so this doesn't wait for a pause. The
 // router keeps within a browser's limit on changes by itself.
 task follow_with_address {
@@ -68,6 +71,8 @@ pub fn toggle(feature: Str) {
   others = @chosen.shape.kept.filter(name => name != feature)
   change(it => it.keep_only(if it.shape.kept.has(feature) { others } else { others + [feature] }))
 }
+
+pub fn point_out(take feature: Text?) { @pointed_out = feature }
 
 // A feature stays kept if this animal has one of the same name.
 pub fn choose_animal(animal: Animal) {

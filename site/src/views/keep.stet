@@ -16,7 +16,15 @@ pub view Keep() {
     <legend>"Keep"</legend>
     for feature in @at_rest.animal.features() {
       is_kept = studio.shape.kept.has(feature)
-      <button class="plain" aria-pressed={is_kept} on.click={studio.toggle(feature)}>
+      <button
+        class="plain"
+        aria-pressed={is_kept}
+        on.click={studio.toggle(feature)}
+        on.mouseenter={studio.point_out(feature)}
+        on.mouseleave={studio.point_out(none)}
+        on.focus={studio.point_out(feature)}
+        on.blur={studio.point_out(none)}
+      >
         <Picture emblem={@emblem} feature={feature}/>
         <span>{feature}</span>
         if is_kept { <span class="tick"><Icon name={icons.check}/></span> }

@@ -1,4 +1,4 @@
-import test_tabs { BrowserTab, css, open_tab, role }
+import test_tabs { BrowserTab, css, open_blank_tab, open_tab, role }
 import ../drawings/reading { read_outlines }
 import ../steps { path_for, shown_path, simplicity_reading, steps_shown }
 
@@ -79,4 +79,34 @@ test "a toggle's picture rings its feature, and colors what removing it would ch
   at_rest = Shape { animal: :whale, faces_right: true }
   expect tab.attribute(css(".keep button:nth-of-type(2) .feature"), "d")
     == path_for(at_rest) + path_for(at_rest, removed: 1)
+}
+
+test "the pointer or the focus on a toggle rings its feature on the mark, even if it's been removed" {
+  ring = css(".spotlight circle:not(.halo)")
+  tab = open_tab("/?animal=whale&simple=7&facing=right")
+  expect tab.count(ring) == 0
+  tab.hover("Eye")
+  expect (tab.attribute(ring, "cx"), tab.attribute(ring, "cy")) == (some("700"), some("510"))
+  tab.hover("Radii")
+  expect tab.count(ring) == 0
+  tab.focus("Smile")
+  expect tab.count(ring) == 1 and tab.attribute(ring, "cx") != "700" and kept(tab).is_empty()
+  tab.press("tab")
+  expect tab.count(ring) == 0
+
+  // The pointer can be left on a toggle that the next animal lacks.
+  tab.hover("Smile")
+  tab.press_in("Fox", "enter")
+  expect tab.count(css(".spotlight circle[cx='0']")) == 0
+}
+
+test "on a phone, a tap rings the feature where the mark has it" {
+  tab = open_blank_tab()
+  tab.add_touch_screen()
+  tab.resize(390, 700)
+  tab.visit("/?animal=hare&a=15")
+  tab.tap("Scut")
+  expect kept(tab) == ["Scut"]
+  expect tab.bounding_box(css(".spotlight")) == tab.bounding_box(css("#mark svg"))
+  expect tab.attribute(css(".spotlight"), "viewBox") == tab.attribute(css("#mark svg"), "viewBox")
 }

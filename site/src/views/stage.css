@@ -11,7 +11,12 @@ figure {
 }
 
 figure > div { position: relative; }
-#mark { display: grid; align-content: center; }
+#mark { grid-area: 1 / 1; display: grid; align-content: center; }
+
+/* The halo lets the ring show on any ink. */
+.spotlight { position: relative; grid-area: 1 / 1; align-self: center; pointer-events: none; }
+.spotlight circle { fill: none; stroke: #15202f; stroke-width: 2px; vector-effect: non-scaling-stroke; }
+.spotlight .halo { stroke: white; stroke-width: 5px; }
 
 figcaption {
   position: absolute;
