@@ -4,8 +4,12 @@ import assert from "node:assert/strict";
 import { withTab } from "./support/chromium.mjs";
 
 const inches = { A4: [8.27, 11.69], Letter: [8.5, 11] };
+const everything = "back-drop,eye,flipper,front-drop,left-lobe,right-lobe,smile";
 
-await withTab("/?animal=hare&radii=9", async (tab) => {
+await withTab("/?animal=hare&radii=9", checkPrinting);
+await withTab(`/?animal=whale&keep=${everything}`, checkPrinting);
+
+async function checkPrinting(tab) {
   for (const [paper, [paperWidth, paperHeight]] of Object.entries(inches)) {
     const settings = { paperWidth, paperHeight, preferCSSPageSize: true };
     const pdf = atob((await tab.send("Page.printToPDF", settings)).data);
@@ -21,4 +25,4 @@ await withTab("/?animal=hare&radii=9", async (tab) => {
     document.querySelector("[aria-label='Print the sheet']").click();
   }));
   assert.ok(hasStarted, "Print did nothing");
-});
+}

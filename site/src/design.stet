@@ -48,6 +48,12 @@ pub fn Design.keep_only(edit self, take wanted: List<Text>) {
   @simplicity = min(@simplicity, @last_step())
 }
 
+// What to say wherever the tiny mark is shown, if it lacks a kept feature.
+pub fn Design.tiny_notice(self) -> Text? {
+  left_out = @shape.left_out_of_tiny()
+  if left_out.is_empty() { none } else { "The tiny mark leaves out {left_out.join(" and ")}." }
+}
+
 // The club's name, or one to be going on with.
 pub fn Design.title(self) -> Text {
   // These can be pasted in, and would make an SVG file unreadable.

@@ -82,6 +82,24 @@ test "each PNG shows the whole of its own mark, in the chosen color on a clear g
   }
 }
 
+test "a kept eye is a hole in the tiny mark's SVG and PNG" {
+  set_time_limit(2m)
+  tab = open_tab("/?animal=flamingo&keep=eye&simple=6")
+  tab.click("Download the tiny mark as SVG")
+  tab.click("Download the tiny mark as PNG")
+  expect becomes_true(20s, () => tab.downloads().size == 2)
+
+  tiny = Emblem.of(Shape { kept: ["Eye"] }).tiny.mark
+  [_, [eye]] = tiny.outlines else panic("expected one round hole")
+  [svg, png] = tab.downloads() else panic("expected two files")
+  expect svg.text().contains(outlines_path(tiny.outlines)) and svg.text().contains("evenodd")
+
+  (picture, frame) = (read_png(png.body), Frame.snug(tiny))
+  expect_shape(picture, tiny)
+  at = (eye.center - Vector { x: frame.left, y: frame.top }) * (64.0 / frame.side)
+  expect opacity(picture, at.x.floor().to_int_clamped(), at.y.floor().to_int_clamped(), 1) < 0.5
+}
+
 // Cuts the picture into 64 by 64 squares, and compares the ink in each with the mark's.
 fn expect_shape(picture: Picture, mark: Mark) {
   (stencil, frame) = (Stencil(mark.outlines), Frame.snug(mark))

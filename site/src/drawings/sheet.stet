@@ -43,6 +43,7 @@ pub view Sheet(design: Design, emblem: Emblem) {
         <Specimen mark={emblem.tiny.mark} left={250} side={80} color={design.ink.color}/>
         <Specimen mark={emblem.tiny.mark} left={350} side={44} color={design.ink.color}/>
         <Specimen mark={emblem.tiny.mark} left={414} side={24} color={design.ink.color}/>
+        if not design.shape.kept.is_empty() { <Kept design={design}/> }
       </Block>
       <Block top={316} heading="COMPASS SETTINGS"><Settings by_radius={by_radius}/></Block>
       <Block top={582} heading="CIRCLES AND THEIR CENTERS"><Centers by_radius={by_radius}/></Block>
@@ -94,6 +95,21 @@ view Specimen(mark: Mark, left: Int, side: Int, color: Literal) {
   <svg x={left} y={178 - side} width={side} height={side} viewBox={Frame.snug(mark).view_box()}>
     <path class="specimen" d={outlines_path(mark.outlines)} fill={color} fill-rule="evenodd"/>
   </svg>
+}
+
+// This goes in the room above the tiny marks.
+view Kept(design: Design) {
+  <g transform="translate(234 0)" font-size="15">
+    <text y="-30" font-size="14" letter-spacing="2.5">"KEPT"</text>
+    for i, feature in design.shape.kept key i {
+      <text class="kept" x={i / 4 * 108} y={i % 4 * 18 - 6}>{feature}</text>
+    }
+    if design.tiny_notice() is some(notice) {
+      for i, line in title_lines(notice) key i {
+        <text class="left-out" y={72 + i * 17} font-style="italic">{line}</text>
+      }
+    }
+  </g>
 }
 
 // A bar for each radius, in proportion to the others.

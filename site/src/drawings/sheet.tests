@@ -1,4 +1,7 @@
 import test_tabs { BrowserTab, css, open_tab }
+import ../animals/animal { Animal }
+import ../link { link_to }
+import ../rules/emblem { Shape }
 import ../steps { shown_path }
 
 with test_tabs
@@ -30,6 +33,29 @@ test "the list of centers says where the circles are drawn" {
   tab = open_tab("/?animal=whale&facing=right")
   expect tab.texts(css(".center:last-of-type text")) == ["12", "Eye", "700, 510"]
   expect tab.count(css(".sheet circle[cx='700'][cy='510'][r='12']")) == 1
+}
+
+test "the sheet lists what's kept, if anything" {
+  tab = open_tab("/?animal=fox&keep=tail-tag,wing,eye,eye&simple=7")
+  expect tab.is_visible("KEPT") and tab.texts(css(".sheet .kept")) == ["Eye", "Tail tag"]
+  expect tab.attribute(css(".sheet svg[width='190'] .specimen"), "d") == shown_path(tab)
+  tab.click("Whale")
+  expect tab.texts(css(".sheet .kept")) == ["Eye"]
+  tab.click("Eye")
+  expect not tab.is_visible("KEPT")
+}
+
+test "with everything kept, the sheet's list stays in its column, clear of the marks" {
+  set_time_limit(2m)
+  animal = each(Animal.all)
+  tab = open_tab("/{link_to(Design { shape: Shape { animal, kept: animal.features() } })}")
+  column = tab.bounding_boxes(css(".sheet path[d^='M0 0H']"))[0]
+  marks = tab.bounding_boxes(css(".sheet .specimen"))
+  lines = tab.bounding_boxes(css(".sheet :is(.kept, .left-out)"))
+  expect lines.size == if animal == :whale { 9 } else { 7 }
+  for line in lines {
+    expect line.x + line.width <= column.x + column.width and not marks.any(it => it.overlaps(line))
+  }
 }
 
 expect grid_lines(-150.0, 470.0) == [-100, 0, 100, 200]

@@ -110,3 +110,42 @@ test "on a phone, a tap rings the feature where the mark has it" {
   expect tab.bounding_box(css(".spotlight")) == tab.bounding_box(css("#mark svg"))
   expect tab.attribute(css(".spotlight"), "viewBox") == tab.attribute(css("#mark svg"), "viewBox")
 }
+
+test "wherever the tiny whale is shown, a notice names the kept drops that it leaves out" {
+  tab = open_tab("/?animal=whale&keep=back-drop,front-drop,smile&simple=4")
+  expect steps_shown(tab) == ["Eye", "Right lobe", "Left lobe", "Flipper"]
+  details = read_outlines(path_for(Shape { animal: :whale }))[1..4]
+  expect read_outlines(shown_path(tab))[1..] == details
+  tiny = tab.attribute(css("#tiny-mark [role=img] path"), "d") else ""
+  expect read_outlines(tiny)[1..] == details[..1]
+
+  expect notices(tab) == List.filled(3, Text("The tiny mark leaves out Back drop and Front drop."))
+  tab.click("Back drop")
+  expect notices(tab) == List.filled(3, Text("The tiny mark leaves out Front drop."))
+  tab.click("Front drop")
+  expect notices(tab) == ["", "", ""]
+}
+
+fn notices(tab: BrowserTab) -> List<Text> {
+  [".stage", ".offers", "#sheet"].map(place => tab.texts(css("{place} .left-out")).join(" "))
+}
+
+test "every picture of the tiny mark leaves its holes open" {
+  tab = open_tab("/?keep=eye")
+  tiny = "path[d='{tab.attribute(css("#tiny-mark [role=img] path"), "d") else ""}']"
+  expect tab.count(css(tiny)) == 9 and tab.count(css("{tiny}[fill-rule=evenodd]")) == 9
+}
+
+test "the notice shows on a phone, clear of the whale, and moves nothing" {
+  set_time_limit(2m)
+  tab = open_tab("/?animal=whale&a={each(-20, 20)}&b=20&c=-20&plump=20&keep=back-drop")
+  for width in [340, 390, 900] {
+    tab.resize(width, 800)
+    stage = tab.bounding_box(css(".stage"))
+    tab.click("Front drop")
+    notice = tab.bounding_box(css(".stage .left-out"))
+    expect notice.height > 0.0 and not notice.overlaps(tab.bounding_box(css("#mark path")))
+    expect tab.bounding_box(css(".stage")).height == stage.height
+    tab.click("Front drop")
+  }
+}

@@ -11,11 +11,13 @@ figure {
 }
 
 figure > div { position: relative; }
-#mark { grid-area: 1 / 1; display: grid; align-content: center; }
 
-/* The halo lets the ring show on any ink. */
-.spotlight { position: relative; grid-area: 1 / 1; align-self: center; pointer-events: none; }
+/* The mark gives up room to a notice, so that the toggles below a phone's stage don't jump. */
+#mark > :global(svg), .spotlight { position: absolute; inset: 0; width: 100%; height: 100%; }
+.spotlight { grid-area: 1 / 1 / 2 / 2; pointer-events: none; }
 .spotlight circle { fill: none; stroke: #15202f; stroke-width: 2px; vector-effect: non-scaling-stroke; }
+
+/* This lets the ring show on any ink. */
 .spotlight .halo { stroke: white; stroke-width: 5px; }
 
 figcaption {
@@ -42,6 +44,15 @@ figcaption {
 
 .note { margin: 0 0.5rem 0.4rem; font-size: 0.75rem; text-align: center; }
 #mark .note { position: absolute; inset: auto 0 0; }
+
+.left-out {
+  margin: 0 0.4rem 0.3rem;
+  font-size: clamp(0.65rem, 4cqi, 0.8rem);
+  line-height: 1.15;
+  text-align: center;
+}
+
+.left-out:empty { margin: 0; }
 
 .strip {
   display: flex;

@@ -23,6 +23,7 @@ view MarkPanel() {
     <figcaption>"The mark"</figcaption>
     <ChosenMark design={studio.chosen} emblem={studio.drawn} frame={studio.stage}/>
     <Spotlight/>
+    <p class="left-out" role="status">{studio.chosen.tiny_notice() else ""}</p>
     <TinySizes/>
   </figure>
 }

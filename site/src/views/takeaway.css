@@ -46,6 +46,7 @@
 footer { display: flex; flex-wrap: wrap; gap: 0 0.35rem; align-items: center; margin-top: 0.7rem; }
 h3 { flex: 1; margin: 0; font: 500 1.15rem var(--font-heading); white-space: nowrap; }
 footer p { width: 100%; margin: 0; font-size: 0.8rem; color: var(--muted-foreground); }
+footer .left-out { color: var(--ink); }
 
 @media print {
   section > hgroup, .offers, footer { display: none; }

@@ -42,7 +42,7 @@ view MarkOffer(piece: Piece, mark: Mark, pixels: Int) {
       if piece == :tiny {
         <p class="browser-tab" aria-hidden="true">
           <svg viewBox={Frame.snug(mark).view_box()}>
-            <path d={outlines_path(mark.outlines)} fill={@color}/>
+            <path d={outlines_path(mark.outlines)} fill={@color} fill-rule="evenodd"/>
           </svg>
           <span>{studio.chosen.title()}</span>
           "×"
@@ -96,6 +96,9 @@ view Caption(piece: Piece, children: view()) {
     <Download piece={piece} format="SVG" on.press={downloads.save_svg(file_name(piece), piece.id)}/>
     children()
     <p>{piece.purpose}</p>
+    if piece == :tiny and studio.chosen.tiny_notice() is some(notice) {
+      <p class="left-out">{notice}</p>
+    }
   </footer>
 }
 
