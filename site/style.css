@@ -56,8 +56,22 @@ main > *, .workbench > * { grid-column: 2; }
 .workbench > aside { grid-column: 1; grid-row: 1 / span 3; }
 .toolbar { gap: 0.25rem; }
 
-@media screen and (width > 54rem) and (height > 40rem) {
-  .workbench > aside { position: sticky; top: 1.25rem; }
+/* Controls that are taller than the window scroll by themselves, so the mark stays in view. */
+@media screen and (width > 54rem) {
+  .workbench > aside {
+    position: sticky;
+    top: 0.5rem;
+    max-height: calc(100dvh - 1rem);
+    overflow-y: auto;
+    scrollbar-width: thin;
+
+    /* This is room for the focus rings, which would be cut off. */
+    margin: -0.5rem;
+    padding: 0.5rem;
+  }
+
+  /* Without this, the focus would bring a control to the middle, and the page along with it. */
+  .workbench > aside :is(button, input) { scroll-margin-block: 75dvh 0.5rem; }
 }
 
 @media screen and (width <= 54rem) {
@@ -68,6 +82,13 @@ main > *, .workbench > * { grid-column: 2; }
   .workbench { display: flex; flex-direction: column; gap: 1rem; }
   .toolbar { gap: 0; }
   .toolbar button { padding-inline: 0.4rem; }
+}
+
+/* On a phone that's on its side, the mark stays beside the controls. */
+@media screen and (40rem <= width <= 54rem) and (orientation: landscape) {
+  .workbench { display: grid; grid-template-columns: 17rem minmax(0, 1fr); align-items: start; }
+  .workbench > aside { grid-row: 1; }
+  .workbench > .stage { position: sticky; top: 0.4rem; }
 }
 
 /* A high-contrast theme would blank the colors, and put the drawings on the wrong ground. */

@@ -149,3 +149,43 @@ test "the notice shows on a phone, clear of the whale, and moves nothing" {
     tab.click("Front drop")
   }
 }
+
+test "the mark stays in view while the keyboard goes through the toggles, on any screen" {
+  set_time_limit(3m)
+  (width, height) = each(
+    (1280, 800),
+    (1366, 625),
+    (1000, 560),
+    (932, 430),
+    (844, 390),
+    (640, 360),
+    (800, 1000),
+    (360, 640),
+  )
+  tab = open_tab("/?animal=fox")
+  tab.resize(width, height)
+  tab.focus("Fox")
+  while not tab.is_focused("Simplicity") { tab.press("tab") }
+  for feature in ["Bib", "Eye", "Flick", "Hock", "Inner ear", "Muzzle", "Tail tag"] {
+    tab.press("tab")
+    expect tab.is_focused(feature)
+    (mark, toggle) = (tab.bounding_box(css("#mark path")), tab.bounding_box(feature))
+    for box in [mark, toggle] {
+      expect box.y >= 0.0 and box.y + box.height <= F64(height) + 1.0
+    }
+
+    expect not toggle.overlaps(tab.bounding_box(css(".stage")))
+  }
+
+  expect not tab.overflows_horizontally(css("html"))
+    and not tab.overflows_horizontally(css("aside"))
+}
+
+test "on a laptop, the last controls can be reached beside the mark" {
+  tab = open_tab("/")
+  tab.resize(1280, 720)
+  tab.scroll_by(css(".stage"), 0, 80)
+  tab.scroll_by(css("aside"), 0, 200)
+  (mark, last) = (tab.bounding_box(css("#mark path")), tab.bounding_box("Black"))
+  expect mark.y >= 0.0 and last.y + last.height <= 720.0
+}
