@@ -6,9 +6,9 @@ import ./points { are_named_by, are_points_of, points_are_named }
 import ./radii { choose_radii }
 import ./silhouette { is_one_piece }
 import ./simplifying {
-  Step, Version, after, are_gentlest, can_be_drawn, is_gentlest, simplify, steps_show,
+  Step, Version, after, are_gentlest, can_be_drawn, is_gentlest, simplify, steps_leave, steps_show,
 }
-import ./sketch { Sketch }
+import ./sketch { Sketch, Stop }
 import ./snapping { snap }
 
 // With fewer than four radii, an eye, a head, a body and a leg can't each have one.
@@ -56,6 +56,8 @@ pub fn Emblem.of(shape: Shape) -> Emblem {
   claim result.keeps_rules(shape)
   claim result.shows(shape.animal.figure(result.pose, shape.plumpness))
   claim result.is_eased_least(shape)
+  claim Sketch.of(shape.animal.figure([0, 0, 0], shape.plumpness)) is some(sketch)
+    and identical(result.radii, choose_radii(sketch, shape.most_radii))
 
   // The list comes from the animal at rest, so that it holds still while the pose changes.
   at_rest = Sketch.of(shape.animal.figure([0, 0, 0], shape.plumpness)) else panic("no sketch")
@@ -120,8 +122,10 @@ spec fn as_chosen(snapped: Sketch, shape: Shape) -> Sketch {
 }
 
 // Every mark has the animal's pegs, less some optional ones, and has its corners on their points.
+// The full mark lacks none.
 pub spec fn Emblem.shows(self, figure: Figure) -> Bool {
   @tiny.shows(figure)
+    and every role: Role { @full.sketch.has(role) == figure.has(role) }
     and every removed in 0..=@steps.size { after(@full, @steps, removed).shows(figure) }
 }
 
@@ -175,6 +179,43 @@ pub proof fn corners_are_the_animals(shape: Shape, removed: Int) {
 
   // The tiny mark isn't one of the steps, but the same argument goes for it.
   points_are_named(emblem.tiny.mark.corners, emblem.tiny.sketch, figure)
+}
+
+// A kept feature is in the mark at every simplicity, just where the full mark has it.
+pub proof fn kept_features_stay(shape: Shape, feature: Text, stop: Stop, removed: Int) {
+  spec emblem = Emblem.of(shape)
+
+  require shape.kept.has(feature), stop.peg.part == feature, emblem.full.sketch.holds(stop)
+  require 0 <= removed <= emblem.steps.size
+
+  claim emblem.simplified(removed).sketch.holds(stop)
+
+  steps_leave(emblem.full, emblem.steps, emblem.radii, shape.kept, stop, removed)
+}
+
+// The full mark has every feature. The tiny mark has just the kept ones, and never a whale's drop.
+pub proof fn marks_have_their_features(shape: Shape, feature: Text, role: Role) {
+  spec emblem = Emblem.of(shape)
+  spec is_drop = shape.animal == :whale and feature is "Back drop" | "Front drop"
+
+  require role.part == feature, shape.animal.figure(emblem.pose, shape.plumpness).has(role)
+
+  claim emblem.full.sketch.has(role)
+  claim emblem.tiny.sketch.has(role) == (shape.kept.has(feature) and not is_drop)
+  claim shape.left_out_of_tiny().has(feature) == (shape.kept.has(feature) and is_drop)
+}
+
+// Keeping changes neither the list of radii nor the full mark of a pose.
+pub proof fn keeping_leaves_the_full_mark(shape: Shape, other: Shape) {
+  require identical(other, Shape { ..shape, kept: other.kept })
+
+  claim if Emblem.of(shape) returns emblem and Emblem.of(other) returns another {
+    identical(emblem.radii, another.radii)
+      and if emblem.pose == another.pose {
+        identical(emblem.full.sketch, another.full.sketch)
+          and identical(emblem.full.mark.outlines, another.full.mark.outlines)
+      }
+  }
 }
 
 fn attempt(shape: Shape, pose: Pose, radii: [Int]) -> Emblem? {

@@ -4,7 +4,7 @@ import ./joining { join }
 import ./points { are_named_by, are_points_of, corners, points_are_named }
 import ./mark { Mark, are_allowed }
 import ./silhouette { Area, changed_area }
-import ./sketch { Sketch }
+import ./sketch { Sketch, Stop }
 
 // A mark, with the snapped circles that it was drawn from.
 pub data Version { sketch: Sketch, mark: Mark }
@@ -92,6 +92,22 @@ pub proof fn steps_show(
   claim after(full, steps, count).shows(figure)
 
   if count > 0 { steps_show(full, steps, radii, kept, figure, count - 1) }
+}
+
+// However many steps are taken, a peg that's kept or isn't optional stays where it is.
+pub proof fn steps_leave(
+  full: Version,
+  steps: [Step],
+  radii: [Int],
+  kept: [Text],
+  stop: Stop,
+  count: Int,
+) {
+  require are_gentlest(full, steps, radii, kept), 0 <= count <= steps.size
+  require full.sketch.holds(stop), stop.peg.role().stays(kept)
+  claim after(full, steps, count).sketch.holds(stop)
+
+  if count > 0 { steps_leave(full, steps, radii, kept, stop, count - 1) }
 }
 
 // What's left after the first `count` steps.

@@ -33,6 +33,13 @@ pub spec fn Sketch.has(self, role: Role) -> Bool {
   }
 }
 
+// The sketch has this very peg, at the same size and in the same place.
+pub spec fn Sketch.holds(self, stop: Stop) -> Bool {
+  any ring in @rings {
+    any held in ring { identical(held, stop) }
+  }
+}
+
 // Every peg is one of the figure's, and only optional ones are missing.
 pub spec fn Sketch.keeps_to(self, figure: Figure) -> Bool {
   every role: Role {
