@@ -92,7 +92,7 @@ main > *, .workbench > * { grid-column: 2; }
 }
 
 /* A high-contrast theme would blank the colors, and put the drawings on the wrong ground. */
-.stage, .sample, .inks button { forced-color-adjust: none; }
+.stage, .sample, .inks button, .keep button { forced-color-adjust: none; }
 
 /* A printout is the construction sheet alone. */
 @page { size: landscape; margin: 8mm; }

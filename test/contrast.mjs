@@ -19,7 +19,8 @@ await withTab("/?ink=black", async (tab) => {
 
 // The sheet brings its own paper, and an animal's icon takes the color of its button's text.
 function backgrounds() {
-  const shown = document.querySelectorAll(".inks button, svg[role=img]:not(#sheet *, .animals *)");
+  const drawings = ".keep .picture, svg[role=img]:not(#sheet *, .animals *)";
+  const shown = document.querySelectorAll(`.inks button, ${drawings}`);
   document.body.offsetHeight;
   for (const transition of document.getAnimations()) transition.finish();
   return [...shown].map((element) => {

@@ -20,12 +20,14 @@ button {
   padding: 0.35rem 0.15rem 0.2rem;
   border: 1px solid rgb(0 0 0 / 0.1);
   border-radius: 10px;
+  background: var(--paper);
+  color: var(--foreground);
   font-size: 0.7rem;
   line-height: 1.2;
   text-align: center;
 }
 
-button:hover { background: rgb(0 0 0 / 0.05); }
+button:hover { background: color-mix(in srgb, var(--paper), black 5%); }
 button[aria-pressed="true"] { border-color: var(--ink); background: white; }
 
 .picture { width: 2.9rem; height: 2.9rem; overflow: visible; }
