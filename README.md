@@ -59,22 +59,28 @@ lettering are a frame for the mark, and aren't counted.
 
 **Simplifying removes first the optional circle that changes the silhouette least.** One step may
 remove an optional circle together with the circles and points that only shape it, and their change
-counts as that step's. It's proved that each step removes an optional circle, that no other
-remaining one has a smaller measured change, that the circles which aren't part of it stay where
-they are, and that the steps go on until none is left. It's also proved that each degree of
-simplicity is one such step from the one before. The change is the area that's inked before the step
-or after it, but not both, in the finished mark. Measuring that area is only tested: to a thousandth
-of a square unit against formulas and with the paper turned, and against a count of pixels, for
-every animal, limit and facing. That there are seven steps is only tested.
+counts as that step's. It's proved that each step removes an optional circle that isn't kept, that
+no other such circle has a smaller measured change, that the circles which aren't part of it stay
+where they are, and that the steps go on until only kept ones are left. It's also proved that each
+degree of simplicity is one such step from the one before. The change is the area that's inked
+before the step or after it, but not both, in the finished mark. Measuring that area is only tested:
+to a thousandth of a square unit against formulas and with the paper turned, and against a count of
+pixels, for every animal, limit and facing. That there are seven steps, less one for each kept
+feature, is only tested.
 
-**A kept feature stays.** It's in the mark at every simplicity, with its circles just where the full
-mark has them. Each step is the gentlest of the others, measured with the kept ones in place.
-Keeping changes neither the full mark nor the list of radii, and never makes the page ease a pose.
+**A kept feature stays.** It's proved that the full mark is drawn from every feature's circles, and
+that a kept one's are there at every simplicity, at the same size and in the same place. It's also
+proved that keeping changes neither the list of radii nor the full mark of any pose. That it never
+makes the page ease a pose is only tested: with all 128 choices for each animal at rest, and with
+choices at random in other settings.
 
 **Simplicity has one step for each feature that isn't kept.** A toggle leaves its number alone,
 unless that's now past the end, and is one step for Undo. Reset and Surprise me leave the toggles
 alone, and another animal keeps just the features that it has too. The address holds them, as in
-`keep=eye,tail-tag`. With nothing kept, every mark, file and link is as it was before Keep.
+`keep=eye%2Ctail-tag`, and a plain comma is read too. It's proved that making a choice keeps just
+those of the named features that the animal has, moves Simplicity only as far as the end, and
+changes nothing else. That the toggles, the animal buttons and links make the right choice is only
+tested.
 
 **No mark is pinched.** An outline stays 6 units from every other outline, and from any part of
 itself that's at least 160 units away along it. That gap is enough, and a tip may be finer. The rule
@@ -90,32 +96,38 @@ stay inside the body at every simplicity, and that mirroring gives a mirror imag
 **The tiny mark is one piece, with just the kept features, and is bolder overall.** It may have
 holes. The whale's two drops stand apart, so it leaves them out even when they're kept, and the page
 and the sheet then say so. It needn't be bolder in every place, and the fox's tail stays apart from
-its back. It's proved that it has no
-optional circles, that it comes from the same sketch and facing as the full mark, thickened by 11,
-8, 5 or 2 (or more at a peg that asks for it), and that each greater amount gives no outline that's
-in one piece and passes the checks above. That it's one piece is checked on every call. The check
-for pinches can refuse a gap of up to 7 units, and that it refuses no wider one is only tested. So
-is that thickening moves the outline as far as it says, and makes it cover more than the simplest
-full mark.
+its back. It's proved that it has the kept features apart from those drops, and no others, that it
+comes from the same sketch and facing as the full mark, thickened by 11, 8, 5 or 2 (or more at a peg
+that asks for it), and that each greater amount gives no outline that's in one piece and passes the
+checks above. That it's one piece is checked on every call, by comparing areas, and that comparison
+is only tested. The check for pinches can refuse a gap of up to 7 units, and that it refuses no
+wider one is only tested. So is that thickening moves the outline as far as it says, and makes it
+cover more than the mark with the same features, and leaves its holes alone.
 
 **The flamingo's standing leg keeps its width.** Measured level, at any height between the thigh and
 the foot, it's as wide at every simplicity as in the full mark, to within one unit. In the tiny mark
 it's at least 36 units wide, and has a knee, and a foot that points the way the bird faces. In every
 mark, its front runs cleanly into the foot. All of this is only tested: at every plumpness, limit,
-facing and thickening, and in poses at the ends of the sliders and between them. No slider of the
-pose moves that leg.
+facing and thickening, and in poses at the ends of the sliders and between them, each with nothing
+kept and with a choice at random. No slider of the pose moves that leg.
 
 **There's an emblem for every setting.** This is tested, and not proved. If a check refuses a pose,
 the page eases it toward rest and says so, and the tests draw every animal, plumpness, limit and
-facing at rest. It's proved that easing moves the sliders toward rest together, and stops at the
-first pose that passes. No setting is known to need it: none of 120,000 sampled flamingos did, and
-nor did any other animal in a sample of 480,000 settings. So easing is tested with a contrived list
-of radii, and its notice by drawing that one view with an emblem in another pose.
+facing at rest, with nothing kept. It's proved that easing moves the sliders toward rest together,
+and stops at the first pose that passes. No setting is known to need it: none of 120,000 sampled
+flamingos did, and nor did any other animal in a sample of 480,000 settings. Nor did any of 400,000
+more with features kept at random. So easing is tested with a contrived list of radii, and its
+notice by drawing that one view with an emblem in another pose.
 
-**The fox, the whale and the hare stay as they're drawn.** This is only tested, by a checksum of
-every path at 120 settings for each.
+**With nothing kept, every mark, file and link stays as it was.** This is only tested, by a checksum
+of every path at 120 settings for each animal, and by one design's link and SVG files.
 
 **A design is kept in its address alone.** The bare address starts afresh. This is only tested.
+
+**The mark stays in view while features are chosen.** Each toggle has a picture of the animal at rest
+with its feature ringed, and the pointer, the focus or a tap rings it on the mark too. This is only
+tested, at eight sizes of screen. A window that's wider than it's tall, and under 640 pixels wide,
+has no room for both, so there the mark scrolls away.
 
 Everything that the page shows is only tested. The tests read the SVG paths back, and check that
 they're closed, hold only circular arcs, and have corners just at the marked points. They read the
