@@ -6,10 +6,17 @@ wholly of circular arcs, with its compass construction beside it.
 - Choose an animal, and move the sliders for its **pose**, **plumpness** and **simplicity**.
   **Radii** is the dial: it limits how many compass settings the emblem may use, from 4 to 9.
 - Under **Keep**, choose the features that simplifying has to leave, such as an eye or a raised leg.
+- Switch on **Ball** to lay one more circle in front of the animal, for a club that plays with one.
 - Press a radius to single out its circles, or **Watch it drawn** to follow the compass round.
 - Add your club's name and color. Then save the **mark** and the **tiny mark** as SVG or PNG, and a
   round **badge** and the **construction sheet** as SVG. The sheet can also be printed.
 - The address holds the whole design, so a bookmark or **Copy link** keeps it.
+
+**A question for the owner: may the ball's radius differ from 46?** The ticket suggests 46, but the
+shared list of radii always fills the dial, so a 46 that isn't on it would be one radius too many.
+The dial's rule comes first, and the ball takes the listed radius that's nearest to 46. That's 46
+for the hare, 46 or 47 for the fox, and 52 for the flamingo. It's 46 for the whale too, apart from
+the very plumpest with four radii, where it's 62.
 
 It's written in Stet, whose pages are experimental, and it's been tried only in Chromium. The
 commands need Node 22.15 or later, and some tests need Chromium.
@@ -103,6 +110,18 @@ checks above. That it's one piece is checked on every call, by comparing areas, 
 is only tested. The check for pinches can refuse a gap of up to 7 units, and that it refuses no
 wider one is only tested. So is that thickening moves the outline as far as it says, and makes it
 cover more than the mark with the same features, and leaves its holes alone.
+
+**The ball lies in front of the animal, and never touches it.** Its bottom is level with the full
+mark's lowest point, and its near edge is 30 units ahead of the full mark's foremost point. So it
+follows the pose and plumpness, and holds still while Simplicity or Keep changes. The animal's own
+outline is the same with it as without it.
+
+**The ball is part of the mark, but isn't a feature.** It's in the construction, Watch it drawn, the
+badge, the sheet, their files and the counts, and none of them cuts off the ball or the animal. On
+the badge, both stay inside the inner ring. The steps, the tiny mark and the buttons' pictures have
+no ball. Its switch is one step for Undo, and Reset, Surprise me and another animal leave it alone.
+The address ends with `ball=yes` when it's on, and any other value means off. With it off, every
+mark, file and link stays as it was.
 
 **The flamingo's standing leg keeps its width.** Measured level, at any height between the thigh and
 the foot, it's as wide at every simplicity as in the full mark, to within one unit. In the tiny mark
