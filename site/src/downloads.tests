@@ -53,6 +53,18 @@ test "with nothing kept, the link and every SVG file are as they always were" {
     == "/?animal=hare&a=19&b=8&c=-6&plump=20&simple=3&radii=5&facing=left&ink=coral&club="
 }
 
+// These are checksums of the files that were saved before there was a ball.
+test "with the ball off, the link and every SVG file are as they always were" {
+  set_time_limit(2m)
+  ball = each("", "&ball=", "&ball=no", "&ball=%FF")
+  tab = open_tab("/?animal=fox&keep=eye&simple=3{ball}")
+  for piece in ["mark", "tiny mark", "badge", "sheet"] { tab.click("Download the {piece} as SVG") }
+  expect tab.downloads().map(file => Int(crc.crc32(0, file.body)))
+    == [368989456, 124394737, 643298529, 2624417641]
+  expect tab.address()
+    == "/?animal=fox&a=0&b=0&c=0&plump=0&simple=3&radii=6&facing=left&ink=coral&club=&keep=eye"
+}
+
 test "each mark is saved as a square PNG of its own size" {
   tab = open_tab("/?animal=fox")
   tab.click("Download the mark as PNG")
