@@ -1,6 +1,8 @@
 // Everything that a person chooses.
 import unicode
-import ./rules/emblem { Shape }
+import ./rules/ball { ball_for, with_ball }
+import ./rules/emblem { Emblem, Shape }
+import ./rules/simplifying { Version }
 
 // A longer name would be too small to read on a badge.
 pub const longest_name = 40
@@ -24,8 +26,19 @@ pub table Ink | label: Str | color: Literal {
 pub data Design {
   shape: Shape = Shape {},
   simplicity: Simplicity = 0,
+  has_ball: Bool = false,
   ink: Ink = :coral,
   club: Text = "",
+}
+
+// The mark with this many of its optional circles removed, and with the ball if that's on.
+pub fn Design.version(self, emblem: Emblem, removed: Int) -> Version {
+  animal = emblem.simplified(removed)
+  if not @has_ball { return animal }
+
+  // Simplifying leaves an animal's foremost point alone, so the ball is always well clear.
+  ball = ball_for(emblem, @shape.faces_right)
+  with_ball(animal, ball, @shape.most_radii) else panic("the ball touches the animal")
 }
 
 // How far Simplicity goes, which is a step for each feature that isn't kept.

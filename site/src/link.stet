@@ -6,12 +6,12 @@ import ./rules/emblem { RadiusLimit, Shape }
 pub fn link_to(design: Design) -> Href {
   (shape, pose) = (design.shape, design.shape.pose)
   facing = if shape.faces_right { "right" } else { "left" }
-  link: Href = "?animal={shape.animal.name}&a={pose[0]}&b={pose[1]}&c={pose[2]}&plump={shape.plumpness}&simple={design.simplicity}&radii={shape.most_radii}&facing={facing}&ink={design.ink.name}&club={design.club}"
-  if shape.kept.is_empty() {
-    link
-  } else {
-    "{link}&keep={shape.kept.map(name => in_link(name)).join(",")}"
+  var link: Href = "?animal={shape.animal.name}&a={pose[0]}&b={pose[1]}&c={pose[2]}&plump={shape.plumpness}&simple={design.simplicity}&radii={shape.most_radii}&facing={facing}&ink={design.ink.name}&club={design.club}"
+  if not shape.kept.is_empty() {
+    link = "{link}&keep={shape.kept.map(name => in_link(name)).join(",")}"
   }
+
+  if design.has_ball { "{link}&ball=yes" } else { link }
 }
 
 // A link may have been cut short or edited by hand. Whatever can't be read gets its usual value.
@@ -28,6 +28,7 @@ pub fn read_link(query: fn(Str) -> Text?) -> Design {
   var design = Design {
     shape,
     simplicity: Simplicity.of(number(query("simple"))) else usual.simplicity,
+    has_ball: query("ball") == "yes",
     ink: Ink.from_name(query("ink") else "") else usual.ink,
     club: shortened(query("club") else ""),
   }

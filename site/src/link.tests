@@ -84,8 +84,8 @@ test "the address opens the very same design after each use of any control" {
   }
 
   for button in [
-    "Face right", "Plum", "Hare", "Scut", "Eye", "Every circle", "Surprise me", "Reset", "Undo",
-    "Redo",
+    "Face right", "Ball", "Plum", "Hare", "Scut", "Eye", "Every circle", "Surprise me", "Reset",
+    "Undo", "Redo",
   ] {
     tab.click(button)
     expect_same_design(tab, other)

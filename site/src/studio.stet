@@ -19,10 +19,10 @@ pub live can_redo = @history.can_redo() and @chosen == @settled
 // This is separate so that the emblem is only worked out again when its shape changes.
 pub live shape = @chosen.shape
 pub live drawn = Emblem.of(@shape)
-pub live version = @drawn.simplified(@chosen.simplicity)
+pub live version = @chosen.version(@drawn, @chosen.simplicity)
 
 // Framing the full mark keeps the picture still while it's simplified.
-pub live stage = Frame.around(@drawn.full.mark.arcs(), 0.135)
+pub live stage = Frame.around(@chosen.version(@drawn, 0).mark.arcs(), 0.135)
 
 // The feature whose toggle has the pointer or the focus.
 pub var pointed_out: Text? = none

@@ -14,8 +14,8 @@ const column_width = 440.0
 const grid_gap = 100
 
 pub view Sheet(design: Design, emblem: Emblem) {
-  version = emblem.simplified(design.simplicity)
-  frame = Frame.around(emblem.full.mark.arcs() + circles(emblem.full).map(whole_circle), 0.1)
+  (full, version) = (design.version(emblem, 0), design.version(emblem, design.simplicity))
+  frame = Frame.around(full.mark.arcs() + circles(full).map(whole_circle), 0.1)
   by_radius = families(version, emblem.radii)
 
   <svg

@@ -37,7 +37,8 @@ legend {
 .animals button[aria-pressed="true"] { background: var(--ink); color: white; }
 .animals span { width: 2.5rem; }
 
-.facing { display: flex; align-items: center; justify-content: space-between; width: 100%; }
+.switches { display: flex; gap: 1rem; justify-content: space-between; }
+.switches label { display: flex; align-items: center; }
 
 .inks { display: flex; gap: 0.7rem; padding: 0.25rem; }
 

@@ -25,15 +25,18 @@ pub view Controls() {
           on.slide={studio.preview(it => it.shape.pose[i] = value)}
         />
       }
-      <label class="facing">
-        "Face right"
-        <input
-          type="checkbox"
-          role="switch"
-          checked={studio.shape.faces_right}
-          on.change={studio.change(it => it.shape.faces_right = checked)}
+      <div class="switches">
+        <Switch
+          label="Face right"
+          is_on={studio.shape.faces_right}
+          on.flip={studio.change(it => it.shape.faces_right = value)}
         />
-      </label>
+        <Switch
+          label="Ball"
+          is_on={studio.chosen.has_ball}
+          on.flip={studio.change(it => it.has_ball = value)}
+        />
+      </div>
     </fieldset>
     <fieldset>
       <legend>"Build"</legend>
@@ -125,6 +128,13 @@ view Slider(label: Str, reading: Str, low: Int, high: Int, position: Int, on.sli
       on.input={on.slide(value)}
       on.change={studio.settle()}
     />
+  </label>
+}
+
+view Switch(label: Str, is_on: Bool, on.flip: Bool) {
+  <label>
+    {label}
+    <input type="checkbox" role="switch" checked={is_on} on.change={on.flip(checked)}/>
   </label>
 }
 

@@ -48,7 +48,7 @@ view Spotlight() {
 view ChosenMark(design: Design, emblem: Emblem, frame: Frame) {
   <div id="mark">
     <Solid
-      mark={emblem.simplified(design.simplicity).mark}
+      mark={design.version(emblem, design.simplicity).mark}
       frame={frame}
       color={design.ink.color}
       label="The {design.shape.animal.name} mark"
