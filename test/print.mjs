@@ -8,6 +8,7 @@ const everything = "back-drop,eye,flipper,front-drop,left-lobe,right-lobe,smile"
 
 await withTab("/?animal=hare&radii=9", checkPrinting);
 await withTab(`/?animal=whale&keep=${everything}`, checkPrinting);
+await withTab("/?animal=hare&a=20&b=-20&c=20&plump=20&radii=9&ball=yes", checkPrinting);
 
 async function checkPrinting(tab) {
   for (const [paper, [paperWidth, paperHeight]] of Object.entries(inches)) {

@@ -1,5 +1,6 @@
 import crc
 import test_tabs { css, open_tab, becomes_true }
+import ./design { Design }
 import ./drawings/picture { Picture, read_png }
 import ./geometry/vector { Vector }
 import ./rules/emblem { Emblem, Shape }
@@ -110,6 +111,32 @@ test "a kept eye is a hole in the tiny mark's SVG and PNG" {
   expect_shape(picture, tiny)
   at = (eye.center - Vector { x: frame.left, y: frame.top }) * (64.0 / frame.side)
   expect opacity(picture, at.x.floor().to_int_clamped(), at.y.floor().to_int_clamped(), 1) < 0.5
+}
+
+test "the mark's PNG shows the whole ball and the whole hare" {
+  set_time_limit(2m)
+  tab = open_tab("/?animal=hare&a=20&b=-20&c=20&plump=20&radii=9&ball=yes")
+  tab.click("Download the mark as PNG")
+  expect becomes_true(20s, () => tab.downloads().size == 1)
+
+  shape = Shape { animal: :hare, pose: [20, -20, 20], plumpness: 20, most_radii: 9 }
+  hare = Emblem.of(shape)
+  both = Design { shape, has_ball: true }.version(hare, 0).mark
+  expect both.outlines.size == hare.full.mark.outlines.size + 1
+  expect_shape(read_png(tab.downloads()[0].body), both)
+}
+
+test "the tiny mark's files are the same with the ball as without it, byte for byte" {
+  set_time_limit(2m)
+  tab = open_tab("/?animal=hare&a=20&b=-20&c=20&plump=20&radii=9")
+  for saved in [2, 4] {
+    for format in ["SVG", "PNG"] { tab.click("Download the tiny mark as {format}") }
+    expect becomes_true(20s, () => tab.downloads().size == saved)
+    tab.click("Ball")
+  }
+
+  files = tab.downloads().map(file => file.body)
+  expect files[..2] == files[2..]
 }
 
 // Cuts the picture into 64 by 64 squares, and compares the ink in each with the mark's.
