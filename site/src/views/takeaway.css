@@ -7,6 +7,12 @@
 /* In their usual corner, the zoom buttons would cover the sheet's key. */
 .sheet :global(:has(> button)) { inset-inline: 3.5% auto; bottom: 5%; }
 
+/* On a small sheet they'd cover the ball, so there they have a row of their own under it. */
+@media screen and (width < 70rem) {
+  .sheet { padding-bottom: 2.75rem; }
+  .sheet :global(:has(> button)) { bottom: -2.375rem; }
+}
+
 /* A dimmed zoom button dims its focus ring too, so that has to start dark. */
 .sheet :global(button) { --ring: black; }
 

@@ -27,3 +27,17 @@ test "a printout is the whole sheet and nothing else, even if it's zoomed in" {
   expect tab.bounding_box(css("#sheet")) == box
   expect tab.bounding_box(css("html")).height <= F64(height)
 }
+
+test "the sheet's zoom buttons cover neither the ball nor the animal, at any width" {
+  set_time_limit(2m)
+  tab = open_tab("/?animal={each("flamingo", "fox")}&ball=yes")
+  for width in [340, 390, 700, 870, 1000, 1130, 1280] {
+    tab.resize(width, 800)
+    sheet = tab.bounding_box(css("#sheet svg[role=img]"))
+    mark = tab.bounding_box(css("#sheet path[fill-opacity='0.09']"))
+    buttons = tab.bounding_box(css("#sheet :has(> button)"))
+    holder = tab.bounding_box(css("#sheet"))
+    expect not buttons.overlaps(mark) and buttons.y + buttons.height <= holder.y + holder.height
+    expect sheet.y == holder.y and sheet.width == holder.width
+  }
+}
