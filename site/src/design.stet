@@ -1,7 +1,7 @@
 // Everything that a person chooses.
 import unicode
 import ./rules/ball { ball_for, with_ball }
-import ./rules/emblem { Emblem, Shape }
+import ./rules/emblem { Emblem, Shape, dial_is_obeyed, keeping_leaves_the_full_mark }
 import ./rules/simplifying { Version }
 
 // A longer name would be too small to read on a badge.
@@ -33,12 +33,51 @@ pub data Design {
 
 // The mark with this many of its optional circles removed, and with the ball if that's on.
 pub fn Design.version(self, emblem: Emblem, removed: Int) -> Version {
+  spec alone = emblem.simplified(removed)
+  claim if not @has_ball { identical(result, alone) }
+  claim if @has_ball {
+    identical(result.mark.outlines, alone.mark.outlines + [[ball_for(emblem, @shape.faces_right)]])
+      and identical(result.mark.corners, alone.mark.corners)
+  }
+
   animal = emblem.simplified(removed)
   if not @has_ball { return animal }
 
   // Simplifying leaves an animal's foremost point alone, so the ball is always well clear.
   ball = ball_for(emblem, @shape.faces_right)
   with_ball(animal, ball, @shape.most_radii) else panic("the ball touches the animal")
+}
+
+// The ball never costs the club a compass setting that the dial doesn't allow.
+pub proof fn ball_obeys_the_dial(design: Design, removed: Int) {
+  spec emblem = Emblem.of(design.shape)
+
+  require 0 <= removed <= emblem.steps.size
+
+  claim emblem.radii.size <= design.shape.most_radii
+  claim if design.version(emblem, removed) returns version {
+    every outline in version.mark.outlines {
+      every arc in outline { emblem.radii.has(arc.radius) }
+    }
+  }
+
+  dial_is_obeyed(design.shape, removed)
+}
+
+// Neither Simplicity nor Keep moves the ball of a pose, or changes its size.
+pub proof fn ball_holds_still(design: Design, other: Design) {
+  require design.has_ball, other.has_ball
+  require identical(other.shape, Shape { ..design.shape, kept: other.shape.kept })
+
+  claim if Emblem.of(design.shape) returns emblem
+      and Emblem.of(other.shape) returns another
+      and emblem.pose == another.pose
+      and design.version(emblem, design.simplicity) returns one
+      and other.version(another, other.simplicity) returns two {
+    identical(one.mark.outlines.last(), two.mark.outlines.last())
+  }
+
+  keeping_leaves_the_full_mark(design.shape, other.shape)
 }
 
 // How far Simplicity goes, which is a step for each feature that isn't kept.
