@@ -39,6 +39,7 @@ sliders turn. The files in `site/src/rules/` take it from there.
 6. `simplifying` removes the seven optional circles one by one, apart from any that are kept. A
    circle takes along the points and hollows that only shape it, as the flamingo's raised knee takes
    its leg. Together they're a *feature*.
+7. `ball` adds the ball, if it's on, and has `mark` check the two together.
 
 The tiny mark has no features but the kept ones, and is thickened by 11, 8, 5 or 2 units, whichever
 is the most that keeps the rules. The flamingo's standing leg is always thickened by 11. Holes
@@ -61,8 +62,9 @@ point.
 
 **It uses no more distinct radii than the dial allows.** It's proved that the shared list is no
 longer than the dial's number, and that every arc has a radius from that list, at every simplicity
-and in the tiny mark. The second part is checked on every call. The badge's rings, dots and
-lettering are a frame for the mark, and aren't counted.
+and in the tiny mark. The second part is checked on every call. It's proved that the ball's radius
+is from that list too, and that it's the nearest to 46 is only tested, with every list that there
+is. The badge's rings, dots and lettering are a frame for the mark, and aren't counted.
 
 **Simplifying removes first the optional circle that changes the silhouette least.** One step may
 remove an optional circle together with the circles and points that only shape it, and their change
@@ -112,16 +114,21 @@ wider one is only tested. So is that thickening moves the outline as far as it s
 cover more than the mark with the same features, and leaves its holes alone.
 
 **The ball lies in front of the animal, and never touches it.** Its bottom is level with the full
-mark's lowest point, and its near edge is 30 units ahead of the full mark's foremost point. So it
-follows the pose and plumpness, and holds still while Simplicity or Keep changes. The animal's own
-outline is the same with it as without it.
+mark's lowest point, and its near edge is 30 units ahead of the full mark's foremost point, so it
+follows the pose and plumpness. That place is only tested, against dots along the outlines. It's
+proved that the ball adds one outline and no marked point, that the animal's own outlines are the
+same with it as without it, and that for any pose that's drawn, neither Simplicity nor Keep moves or
+resizes it. The check for pinches covers the ball on every call, and would panic sooner than draw
+one that touched. That it never has to is only tested: it refused no simplicity of 120,000 sampled
+settings, half of them with features kept.
 
 **The ball is part of the mark, but isn't a feature.** It's in the construction, Watch it drawn, the
 badge, the sheet, their files and the counts, and none of them cuts off the ball or the animal. On
-the badge, both stay inside the inner ring. The steps, the tiny mark and the buttons' pictures have
-no ball. Its switch is one step for Undo, and Reset, Surprise me and another animal leave it alone.
-The address ends with `ball=yes` when it's on, and any other value means off. With it off, every
-mark, file and link stays as it was.
+the badge, both stay inside the inner ring. In a narrow window, the sheet's zoom buttons are under
+it, where they can't cover the ball. The steps, the tiny mark and the buttons' pictures have no
+ball. Its switch is one step for Undo, and Reset, Surprise me and another animal leave it alone. The
+address ends with `ball=yes` when it's on, and any other value means off. All of this is only
+tested.
 
 **The flamingo's standing leg keeps its width.** Measured level, at any height between the thigh and
 the foot, it's as wide at every simplicity as in the full mark, to within one unit. In the tiny mark
@@ -138,8 +145,10 @@ flamingos did, and nor did any other animal in a sample of 480,000 settings. Nor
 more with features kept at random. So easing is tested with a contrived list of radii, and its
 notice by drawing that one view with an emblem in another pose.
 
-**With nothing kept, every mark, file and link stays as it was.** This is only tested, by a checksum
-of every path at 120 settings for each animal, and by one design's link and SVG files.
+**With nothing kept, every mark, file and link stays as it was before Keep, and with the ball off, as
+it was before Ball.** It's proved that a ball that's off adds nothing to the mark. The rest is only
+tested, by a checksum of every path at 120 settings for each animal, and by two designs' links and
+SVG files.
 
 **A design is kept in its address alone.** The bare address starts afresh. This is only tested.
 
