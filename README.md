@@ -49,7 +49,12 @@ list of radii. An animal is about 900 units across.
 ## The rules
 
 The proofs cover every setting for which an emblem is made. They stop at the marks' arcs, before
-those are written as SVG.
+those are written as SVG. A rule that's *checked on every call* holds because the program tests each
+mark as it's made, and refuses one that fails. If it refuses a pose, the page *eases* it, which is
+to draw one that's nearer to rest.
+
+The proofs about features say which circles a mark is drawn from. That its outlines then follow all
+of those circles, so that a kept eye really shows, is only tested.
 
 **The outline is closed, and smooth except at marked points.** It's proved that in every mark, each
 arc ends where the next begins, and hands on its direction unless it ends at a marked point, both to
@@ -86,10 +91,10 @@ choices at random in other settings.
 **Simplicity has one step for each feature that isn't kept.** A toggle leaves its number alone,
 unless that's now past the end, and is one step for Undo. Reset and Surprise me leave the toggles
 alone, and another animal keeps just the features that it has too. The address holds them, as in
-`keep=eye%2Ctail-tag`, and a plain comma is read too. It's proved that making a choice keeps just
-those of the named features that the animal has, moves Simplicity only as far as the end, and
-changes nothing else. That the toggles, the animal buttons and links make the right choice is only
-tested.
+`keep=eye%2Ctail-tag`, and a plain comma is read too. It's proved that a choice of features keeps
+just those that the animal has, and changes nothing else but to bring Simplicity back to the
+slider's end if it's past it. Where that end is, and that the toggles, the animal buttons and links
+make the right choice, are only tested.
 
 **No mark is pinched.** An outline stays 6 units from every other outline, and from any part of
 itself that's at least 160 units away along it. That gap is enough, and a tip may be finer. The rule
@@ -99,28 +104,31 @@ tested, against dots along the outlines.
 **The marks are of what was chosen.** It's proved that the full mark is what comes of sketching,
 snapping and joining the chosen animal, at the chosen plumpness and pose (unless that's eased, as
 below), and that it's mirrored just when it should face right. What those steps do to the shape is
-only tested: that the sliders move the right parts, that the arcs run along the circles, that holes
-stay inside the body at every simplicity, and that mirroring gives a mirror image.
+only tested: that the sliders move the right parts, that holes stay inside the body at every
+simplicity, and that mirroring gives a mirror image.
 
 **The tiny mark is one piece, with just the kept features, and is bolder overall.** It may have
 holes. The whale's two drops stand apart, so it leaves them out even when they're kept, and the page
 and the sheet then say so. It needn't be bolder in every place, and the fox's tail stays apart from
-its back. It's proved that it has the kept features apart from those drops, and no others, that it
-comes from the same sketch and facing as the full mark, thickened by 11, 8, 5 or 2 (or more at a peg
-that asks for it), and that each greater amount gives no outline that's in one piece and passes the
-checks above. That it's one piece is checked on every call, by comparing areas, and that comparison
-is only tested. The check for pinches can refuse a gap of up to 7 units, and that it refuses no
-wider one is only tested. So is that thickening moves the outline as far as it says, and makes it
-cover more than the mark with the same features, and leaves its holes alone.
+its back.
+
+- It's proved that it's drawn from the kept features' circles, apart from those drops, and from no
+  other feature's, in the full mark's pose and facing. It's also proved that its thickening is the
+  most of 11, 8, 5 and 2 that leaves it in one piece and passes the checks above.
+- That it's one piece is checked on every call, by comparing areas. That comparison is only tested.
+- It's only tested that thickening moves the outline as far as it says, leaves the holes alone, and
+  covers more than the mark with the same features. So is that the check for pinches, which can
+  refuse a gap of up to 7 units, refuses no wider one.
 
 **The ball lies in front of the animal, and never touches it.** Its bottom is level with the full
 mark's lowest point, and its near edge is 30 units ahead of the full mark's foremost point, so it
 follows the pose and plumpness. That place is only tested, against dots along the outlines. It's
-proved that the ball adds one outline and no marked point, that the animal's own outlines are the
-same with it as without it, and that for any pose that's drawn, neither Simplicity nor Keep moves or
-resizes it. The check for pinches covers the ball on every call, and would panic sooner than draw
-one that touched. That it never has to is only tested: it refused no simplicity of 120,000 sampled
-settings, half of them with features kept.
+proved that the ball adds one outline and no marked point, and that the animal's own outlines are
+the same with it as without it. It's also proved that neither Simplicity nor Keep moves or resizes
+it, unless keeping makes the page ease the pose, which it isn't known to do. The check for pinches
+covers the ball on every call, and would panic sooner than draw one that touched. That it never has
+to is only tested: it refused no simplicity of 120,000 sampled settings, half of them with features
+kept.
 
 **The ball is part of the mark, but isn't a feature.** It's in the construction, Watch it drawn, the
 badge, the sheet, their files and the counts, and none of them cuts off the ball or the animal. On
@@ -137,13 +145,13 @@ mark, its front runs cleanly into the foot. All of this is only tested: at every
 facing and thickening, and in poses at the ends of the sliders and between them, each with nothing
 kept and with a choice at random. No slider of the pose moves that leg.
 
-**There's an emblem for every setting.** This is tested, and not proved. If a check refuses a pose,
-the page eases it toward rest and says so, and the tests draw every animal, plumpness, limit and
-facing at rest, with nothing kept. It's proved that easing moves the sliders toward rest together,
-and stops at the first pose that passes. No setting is known to need it: none of 120,000 sampled
-flamingos did, and nor did any other animal in a sample of 480,000 settings. Nor did any of 400,000
-more with features kept at random. So easing is tested with a contrived list of radii, and its
-notice by drawing that one view with an emblem in another pose.
+**There's an emblem for every setting.** This is only tested. The page says when it has eased a
+pose, and the tests draw every animal, plumpness, limit and facing at rest, with nothing kept. It's
+proved that easing moves the sliders toward rest together, and stops at the first pose that isn't
+refused. But that you get the pose that you chose, whenever it can be drawn, is only tested. None of
+a million sampled settings needed easing, and 400,000 of those had features kept. So easing is
+tested with a contrived list of radii, and its notice by drawing that one view with an emblem in
+another pose.
 
 **With nothing kept, every mark, file and link stays as it was before Keep, and with the ball off, as
 it was before Ball.** It's proved that a ball that's off adds nothing to the mark. The rest is only
@@ -163,7 +171,8 @@ PNGs' pixels back and compare them with the marks. They check that the print sty
 whole sheet, and that it fits A4 and Letter. They also cover the controls, undo, links, counts and
 files, and that the address has each change at once. After a long drag, the address can be about a
 third of a second behind, but a copied link isn't. A name's size is guessed from its characters, and
-tested with the fonts at hand, so a name of unusually wide letters can still overrun the sheet.
+tested with the fonts at hand, so a name of unusually wide letters can still overrun the sheet or
+the badge.
 
 The scripts in `test/` drive the built site in Chromium, for what a page test can't see. They check
 that **Print** starts printing, on one page on its side, that the focus shows wherever Tab goes,
