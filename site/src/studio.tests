@@ -1,0 +1,95 @@
+// What counts as one step for Undo and Redo.
+import test_tabs { BrowserTab, css, open_tab }
+import ./steps { add_to_name, open_phone, track, track_x, track_y, use_slider }
+
+with test_tabs
+
+test "undoing a slider's move leaves the name that was typed just before it" {
+  set_time_limit(2m)
+  (slider, from, to) = each(
+    ("Neck", 0, 12),
+    ("Head", 0, 12),
+    ("Leg", 0, 12),
+    ("Plumpness", 0, 12),
+    ("Simplicity", 0, 4),
+    ("Radii", 6, 8),
+  )
+  by_touch = each(false, true)
+  tab = if by_touch { open_phone() } else { open_tab("/") }
+  add_to_name(tab, "Ash FC")
+  if by_touch {
+    use_slider(tab, :finger, slider, [from, to])
+  } else {
+    use_slider(tab, :mouse, slider, [to])
+  }
+
+  tab.click("Undo")
+  expect tab.value(track(slider)) == "{from}" and tab.value("Name") == "Ash FC"
+  expect tab.has_text(css("#sheet"), "Ash FC")
+  tab.click("Undo")
+  expect tab.value("Name") == "" and tab.is_disabled("Undo")
+  tab.click("Redo")
+  expect tab.value(track(slider)) == "{from}" and tab.value("Name") == "Ash FC"
+  tab.click("Redo")
+  expect tab.value(track(slider)) == "{to}" and tab.is_disabled("Redo")
+}
+
+test "a drag that starts on the track after typing is one step" {
+  tab = open_tab("/")
+  add_to_name(tab, "Ash FC")
+  use_slider(tab, :mouse, "Neck", [6, 16])
+  expect tab.value("Neck") == "16"
+  tab.click("Undo")
+  expect tab.value("Neck") == "0" and tab.value("Name") == "Ash FC"
+}
+
+test "typing and sliding by turns are a step each" {
+  tab = open_tab("/")
+  add_to_name(tab, "Ash")
+  use_slider(tab, :mouse, "Neck", [10])
+  add_to_name(tab, " FC")
+  use_slider(tab, :mouse, "Head", [-10])
+  for expected in ["10 -10 Ash FC", "10 0 Ash FC", "10 0 Ash", "0 0 Ash"] {
+    expect neck_head_and_name(tab) == expected
+    tab.click("Undo")
+  }
+
+  expect neck_head_and_name(tab) == "0 0 " and tab.is_disabled("Undo")
+}
+
+test "two fingers that drag two sliders at once make a whole step each" {
+  tab = open_phone()
+  tab.finger_down("Neck", track_x(tab, "Neck", 0), track_y)
+  tab.finger_down("Head", track_x(tab, "Head", 0), track_y, finger: 2)
+  for position in [8, 16] {
+    tab.finger_move("Neck", track_x(tab, "Neck", position), track_y)
+    tab.finger_move("Head", track_x(tab, "Head", -position), track_y, finger: 2)
+  }
+
+  tab.finger_up()
+  tab.finger_up(finger: 2)
+  for expected in ["16 -16 ", "16 0 "] {
+    expect neck_head_and_name(tab) == expected
+    tab.click("Undo")
+  }
+
+  expect neck_head_and_name(tab) == "0 0 " and tab.is_disabled("Undo")
+}
+
+// A finger leaves the focus in the box, so the browser sees no change there, and reports none.
+test "Enter or leaving the box ends a spell of typing, even if the name is back where it began" {
+  tab = open_phone()
+  add_to_name(tab, "A")
+  use_slider(tab, :finger, "Neck", [10])
+  tab.press("backspace")
+  tab.press(each("enter", "shift+enter", "tab"))
+  add_to_name(tab, "B")
+  for expected in ["10 0 B", "10 0 ", "10 0 A", "0 0 A"] {
+    expect neck_head_and_name(tab) == expected
+    tab.click("Undo")
+  }
+}
+
+fn neck_head_and_name(tab: BrowserTab) -> Text {
+  "{tab.value("Neck")} {tab.value("Head")} {tab.value("Name")}"
+}
