@@ -158,6 +158,12 @@ it was before Ball.** It's proved that a ball that's off adds nothing to the mar
 tested, by a checksum of every path at 120 settings for each animal, and by two designs' links and
 SVG files.
 
+**One Undo takes back one thing that you did, and Redo brings it back.** A spell of typing is one
+step. It ends at Enter, on leaving the box, or when any other change begins. One use of a slider,
+from press to release, is another, by mouse or by touch, and so is each move by a key. No step holds
+changes made with two controls, even if two fingers drag at once. This is only tested, by examples
+and by comparing random sessions with a plain list of designs.
+
 **A design is kept in its address alone.** The bare address starts afresh. This is only tested.
 
 **The mark stays in view while features are chosen.** Each toggle has a picture of the animal at rest

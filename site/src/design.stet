@@ -31,6 +31,28 @@ pub data Design {
   club: Text = "",
 }
 
+pub type Slider = pose(joint: Int) | plumpness | simplicity | radii
+
+pub const sliders: List<Slider> = [:pose(0), :pose(1), :pose(2), :plumpness, :simplicity, :radii]
+
+pub fn Design.position(self, slider: Slider) -> Int {
+  match slider {
+    :pose(joint) => @shape.pose[joint]
+    :plumpness => @shape.plumpness
+    :simplicity => @simplicity
+    :radii => @shape.most_radii
+  }
+}
+
+pub fn Design.slide(edit self, slider: Slider, position: Int) {
+  match slider {
+    :pose(joint) => @shape.pose[joint] = position
+    :plumpness => @shape.plumpness = position
+    :simplicity => @simplicity = position
+    :radii => @shape.most_radii = position
+  }
+}
+
 // The mark with this many of its optional circles removed, and with the ball if that's on.
 pub fn Design.version(self, emblem: Emblem, removed: Int) -> Version {
   spec alone = emblem.simplified(removed)

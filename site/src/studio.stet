@@ -2,14 +2,15 @@
 import router
 import extra/undo { History }
 import ./animals/animal { Animal, Pose, Setting, farthest }
-import ./design { Design }
+import ./design { Design, Slider, sliders }
 import ./drawings/frame { Frame }
 import ./link { link_to, read_link }
 import ./rules/emblem { Emblem, Shape }
 
 pub var chosen = read_link(name => router.query(name))
 
-// The design before the drag or the typing that's under way, which will be one step to undo.
+// The design without the typing and the drags that are under way. Each of those becomes a step of
+// its own when it ends, whatever order the browser reports them in.
 var settled = @chosen
 var history = History<Design>.new()
 
@@ -35,24 +36,40 @@ task follow_with_address {
   router.replace(link_to(@chosen))
 }
 
-// Shows part of a change. Call `settle` when it's over.
-pub fn preview(adjust: fn(edit Design)) {
-  var next = @chosen
-  adjust(edit next)
-  @chosen = next
+pub fn type_name(take name: Text) { @chosen.club = name }
+
+pub fn finish_typing() { record(Design { ..@settled, club: @chosen.club }) }
+
+// Shows part of a slider's move. Call `finish_sliding` when it's over.
+pub fn slide(slider: Slider, position: Int) {
+  finish_typing()
+  @chosen.slide(slider, position)
 }
 
-pub fn settle() {
-  if @chosen == @settled { return }
-  @history.record(@settled)
-  @settled = @chosen
+pub fn finish_sliding(slider: Slider) {
+  var next = @settled
+  next.slide(slider, @chosen.position(slider))
+  record(next)
 }
 
 // Makes a change that's a step by itself, even if it interrupts a drag.
 pub fn change(adjust: fn(edit Design)) {
   settle()
-  preview(adjust)
-  settle()
+  var next = @chosen
+  adjust(edit next)
+  @chosen = next
+  record(next)
+}
+
+fn settle() {
+  for slider in sliders { finish_sliding(slider) }
+  finish_typing()
+}
+
+fn record(take next: Design) {
+  if next == @settled { return }
+  @history.record(@settled)
+  @settled = next
 }
 
 pub fn step_back() {

@@ -1,5 +1,5 @@
 import ../animals/animal { Animal, Setting, farthest }
-import ../design { Ink, longest_name }
+import ../design { Ink, Slider, longest_name }
 import ../drawings/frame { Frame }
 import ../drawings/solid { Solid }
 import ../rules/emblem { Emblem, Shape, loosest_limit, tightest_limit }
@@ -16,13 +16,12 @@ pub view Controls() {
     <fieldset>
       <legend>"Pose"</legend>
       for i, joint in studio.shape.animal.joints() key i {
-        <Slider
+        <LabeledSlider
+          slider={:pose(i)}
           label={joint.name}
           reading={in_words(studio.shape.pose[i], joint.low, joint.high)}
           low={-farthest}
           high={farthest}
-          position={studio.shape.pose[i]}
-          on.slide={studio.preview(it => it.shape.pose[i] = value)}
         />
       }
       <div class="switches">
@@ -40,15 +39,15 @@ pub view Controls() {
     </fieldset>
     <fieldset>
       <legend>"Build"</legend>
-      <Slider
+      <LabeledSlider
+        slider={:plumpness}
         label="Plumpness"
         reading={in_words(studio.shape.plumpness, "lean", "plump")}
         low={-farthest}
         high={farthest}
-        position={studio.shape.plumpness}
-        on.slide={studio.preview(it => it.shape.plumpness = value)}
       />
-      <Slider
+      <LabeledSlider
+        slider={:simplicity}
         label="Simplicity"
         reading={
           if @last_step == 0 {
@@ -59,17 +58,14 @@ pub view Controls() {
         }
         low={0}
         high={@last_step}
-        position={studio.chosen.simplicity}
-        on.slide={studio.preview(it => it.simplicity = value)}
       />
       <Keep/>
-      <Slider
+      <LabeledSlider
+        slider={:radii}
         label="Radii"
         reading="at most {studio.shape.most_radii}"
         low={tightest_limit}
         high={loosest_limit}
-        position={studio.shape.most_radii}
-        on.slide={studio.preview(it => it.shape.most_radii = value)}
       />
     </fieldset>
     <fieldset>
@@ -79,8 +75,9 @@ pub view Controls() {
         placeholder="Your club's name"
         maxlength={longest_name}
         value={studio.chosen.club}
-        on.input={studio.preview(it => it.club = copy value)}
-        on.change={studio.settle()}
+        on.input={studio.type_name(value)}
+        on.keydown={if event.key == "Enter" { studio.finish_typing() }}
+        on.blur={studio.finish_typing()}
       />
       <div class="inks" role="group" aria-label="Color">
         for ink in Ink.all {
@@ -113,7 +110,7 @@ view AnimalButton(animal: Animal) {
   </button>
 }
 
-view Slider(label: Str, reading: Str, low: Int, high: Int, position: Int, on.slide: Int) {
+view LabeledSlider(slider: Slider, label: Str, reading: Str, low: Int, high: Int) {
   <label class="slider">
     <span>{label}</span>
     <span class="reading">{reading}</span>
@@ -124,9 +121,9 @@ view Slider(label: Str, reading: Str, low: Int, high: Int, position: Int, on.sli
       disabled={low == high}
       min={low}
       max={high}
-      value={position}
-      on.input={on.slide(value)}
-      on.change={studio.settle()}
+      value={studio.chosen.position(slider)}
+      on.input={studio.slide(slider, value)}
+      on.change={studio.finish_sliding(slider)}
     />
   </label>
 }
