@@ -30,7 +30,9 @@ pub fn open_phone() -> BrowserTab {
 // Adds to the name a key at a time, and leaves the focus in the box.
 pub fn add_to_name(tab: BrowserTab, text: Str) {
   tab.press_in("Name", "end")
-  for letter in text.chars { tab.press(if letter == ' ' { "space" } else { "{letter}" }) }
+  for letter in text.chars {
+    tab.press(if letter == ' ' { "space" } else { "{letter}" })
+  }
 }
 
 const thumb_width = 16.0
@@ -67,3 +69,5 @@ pub fn use_slider(tab: BrowserTab, pointer: Pointer, slider: Str, positions: [In
 
   if pointer == :mouse { tab.pointer_up() } else { tab.finger_up() }
 }
+
+pub fn scrolled(tab: BrowserTab) -> F64 { -tab.bounding_box(css("html")).y }
