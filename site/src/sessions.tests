@@ -1,7 +1,7 @@
 // Uses the page at random, and compares it with a plain list of the designs that were chosen.
 import random { Rng }
 import test_tabs { BrowserTab, css }
-import ./steps { Pointer, add_to_name, open_phone, track, use_slider }
+import ./steps { Pointer, add_to_name, open_phone, scrolled, track, use_slider }
 
 with test_tabs
 
@@ -27,10 +27,11 @@ fn Model.step(edit self, adjust: fn(edit Choices)) {
   @at += 1
 }
 
-type Act = write | enter | leave_box | slide | arrow_key | animal | ball | undo | redo
+type Act = write | enter | leave_box | slide | scroll | arrow_key | animal | ball | undo | redo
 
-// Typing and sliding come up the most, since they're the ones that take more than one event.
-const acts: List<Act> = Act.all + [:write, :write, :write, :slide, :slide, :slide]
+// The acts that take more than one event come up the most.
+const acts: List<Act> =
+  Act.all + [:write, :write, :write, :slide, :slide, :slide, :scroll, :scroll, :scroll]
 
 // Where each slider may be pressed. Closer together, a finger's drag would count as a tap.
 const wide_stops: List<Int> = [-20, -12, -4, 0, 4, 12, 20]
@@ -44,11 +45,11 @@ const stops: List<List<Int>> = [
   [4, 5, 6, 7, 9],
 ]
 
-test "Undo and Redo go through just the things that were done, one at a time" {
+test "the page, its address, Undo and Redo hold just the things that were done, one at a time" {
   set_time_limit(3m)
   var rng = random.new(each(1..=4)), model = Model {}
   tab = open_phone()
-  for _ in 0..40 {
+  for _ in 0..50 {
     perform(tab, pick(edit rng, acts), edit model, edit rng)
     expect_to_match(tab, model)
   }
@@ -93,6 +94,10 @@ fn perform(tab: BrowserTab, act: Act, edit model: Model, edit rng: Rng) {
         model.step(it => it.sliders[i] = path[count - 1])
       }
     }
+    :scroll => {
+      other: Text = pick(edit rng, ["Fox", "Ball", "Eye", "Name", "Plum", "Every circle"])
+      swipe(tab, if rng.chance(0.75) { track(slider) } else { other }, model, edit rng)
+    }
     :arrow_key => {
       tab.press_in(track(slider), "left")
       model.step(it => it.sliders[i] = max(it.sliders[i] - 1, stops[i][0]))
@@ -114,6 +119,20 @@ fn perform(tab: BrowserTab, act: Act, edit model: Model, edit rng: Rng) {
       model.is_typing = false
     }
   }
+}
+
+// Scrolls from anywhere across a control, with a wobble and at a slant. Nothing changes on the way.
+fn swipe(tab: BrowserTab, control: Str, model: Model, edit rng: Rng) {
+  box = tab.bounding_box(control)
+  (x, y) = (box.width * (0.1 + 0.8 * rng.float()), box.height * (0.3 + 0.4 * rng.float()))
+  tab.finger_down(control, x, y)
+  before = scrolled(tab)
+  tab.finger_move(control, x + F64(rng.between(-8, 8)), y)
+  rise = if before > 0.0 and rng.chance(0.5) { -80.0 } else { 80.0 }
+  tab.finger_move(control, x + F64(rng.between(-40, 40)), y - rise)
+  expect scrolled(tab) != before
+  expect_to_match(tab, model)
+  tab.finger_up()
 }
 
 fn expect_to_match(tab: BrowserTab, model: Model) {
