@@ -164,6 +164,11 @@ from press to release, is another, by mouse or by touch, and so is each move by 
 changes made with two controls, even if two fingers drag at once. This is only tested, by examples
 and by comparing random sessions with a plain list of designs.
 
+**Scrolling never changes the design.** A touch that scrolls the page leaves the design, the address,
+Undo and Redo as they were, wherever on a slider it starts. So does one that stops the page gliding
+after a flick, or that's interrupted, as by a call. A tap on the track sets the slider when the
+finger lifts, and the mark follows a sideways drag. This is only tested, with emulated touch.
+
 **A design is kept in its address alone.** The bare address starts afresh. This is only tested.
 
 **The mark stays in view while features are chosen.** Each toggle has a picture of the animal at rest
@@ -182,8 +187,8 @@ the badge.
 
 The scripts in `test/` drive the built site in Chromium, for what a page test can't see. They check
 that **Print** starts printing, on one page on its side, that the focus shows wherever Tab goes,
-that a high-contrast theme leaves the colors alone, and that a link is right after a burst of
-changes.
+that a high-contrast theme leaves the colors alone, that a link is right after a burst of changes,
+and that a finger which stops a glide moves no slider.
 
 ## Stet's parts
 

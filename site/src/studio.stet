@@ -42,6 +42,7 @@ pub fn finish_typing() { record(Design { ..@settled, club: @chosen.club }) }
 
 // Shows part of a slider's move. Call `finish_sliding` when it's over.
 pub fn slide(slider: Slider, position: Int) {
+  if position == @chosen.position(slider) { return }
   finish_typing()
   @chosen.slide(slider, position)
 }
@@ -51,6 +52,9 @@ pub fn finish_sliding(slider: Slider) {
   next.slide(slider, @chosen.position(slider))
   record(next)
 }
+
+// Takes back a move that hasn't finished, and leaves no step.
+pub fn cancel_sliding(slider: Slider) { @chosen.slide(slider, @settled.position(slider)) }
 
 // Makes a change that's a step by itself, even if it interrupts a drag.
 pub fn change(adjust: fn(edit Design)) {
