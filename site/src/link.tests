@@ -1,5 +1,6 @@
 import test_tabs { BrowserTab, css, open_blank_tab, open_tab, wait }
-import ./steps { path_for, shown_path, simplicity_reading, steps_shown }
+import ./animals/animal { Animal }
+import ./steps { path_for, set_fragment, shown_path, simplicity_reading, steps_shown }
 
 with test_tabs
 
@@ -147,4 +148,70 @@ test "another animal keeps the features that it has too, and a surprise or a res
     tab.click(button)
     expect tab.address().ends_with("&keep=eye") and simplicity_reading(tab) == "0 of 6 removed"
   }
+}
+
+test "after Back or Forward, the page, the address and Copy link give the same design" {
+  tab = open_tab("/?animal=fox")
+  set_fragment(tab, "takeaway")
+  expect tab.is_disabled("Undo")
+  tab.click("Hare")
+  tab.back()
+  expect_animal(tab, :fox)
+  tab.forward()
+  expect_animal(tab, :hare)
+}
+
+test "going Back to another design is one step for Undo" {
+  tab = open_tab("/?animal=fox")
+  set_fragment(tab, "takeaway")
+  tab.click("Hare")
+  tab.back()
+  for (button, animal) in [("Undo", Animal.hare), ("Undo", :fox), ("Redo", :hare), ("Redo", :fox)] {
+    tab.click(button)
+    expect_animal(tab, animal)
+  }
+}
+
+fn expect_animal(tab: BrowserTab, animal: Animal) {
+  expect shown_path(tab) == path_for(Shape { animal })
+  expect tab.address().starts_with("/?animal={animal.name}&")
+  tab.click("Copy link")
+  expect (tab.copied() else "").ends_with(tab.address())
+}
+
+test "Back brings back every part of a design, even during typing, and leaves its address alone" {
+  link = "{whale_link}&keep=eye&ball=yes"
+  tab = open_tab(link)
+  before = design_shown(tab)
+  set_fragment(tab, "mark")
+  set_fragment(tab, "takeaway")
+  for button in ["Eye", "Ball", "Face right", "Plum", "Surprise me", "Reset", "Fox"] {
+    tab.click(button)
+  }
+
+  tab.type("Name", "Ash FC")
+  later = design_shown(tab)
+  tab.back()
+  expect design_shown(tab) == before and tab.address() == "{link}#mark"
+  tab.click("Undo")
+  expect design_shown(tab) == later
+}
+
+test "changing only the part after # is no step, whatever the club is called" {
+  tab = open_tab("/")
+  name: Str = each("Ash FC", " a+b  %20 #1 & ", "Éire 🦩", "é".repeat(40))
+  tab.type("Name", name)
+  tab.click("Hare")
+  tab.click("Undo")
+  for fragment in ["takeaway", "animal=whale&a=5"] {
+    set_fragment(tab, fragment)
+    expect tab.value("Name") == name and tab.address().ends_with("#{fragment}")
+  }
+
+  tab.back()
+  tab.click("Redo")
+  expect_animal(tab, :hare)
+  tab.click("Undo")
+  tab.click("Undo")
+  expect tab.value("Name") == "" and tab.is_disabled("Undo")
 }

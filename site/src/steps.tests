@@ -71,3 +71,9 @@ pub fn use_slider(tab: BrowserTab, pointer: Pointer, slider: Str, positions: [In
 }
 
 pub fn scrolled(tab: BrowserTab) -> F64 { -tab.bounding_box(css("html")).y }
+
+// Changes just the part of the address after the #, as a person can by hand. The page stays open.
+pub fn set_fragment(tab: BrowserTab, fragment: Str) {
+  address = tab.address()
+  tab.visit("{address.cut('#').0}#{fragment}")
+}
