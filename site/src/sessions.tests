@@ -127,9 +127,11 @@ fn swipe(tab: BrowserTab, control: Str, model: Model, edit rng: Rng) {
   (x, y) = (box.width * (0.1 + 0.8 * rng.float()), box.height * (0.3 + 0.4 * rng.float()))
   tab.finger_down(control, x, y)
   before = scrolled(tab)
-  tab.finger_move(control, x + F64(rng.between(-8, 8)), y)
+
+  // Any more of either, and its first 15 pixels could be mostly sideways, which makes it a drag.
+  tab.finger_move(control, x + F64(rng.between(-6, 6)), y)
   rise = if before > 0.0 and rng.chance(0.5) { -80.0 } else { 80.0 }
-  tab.finger_move(control, x + F64(rng.between(-40, 40)), y - rise)
+  tab.finger_move(control, x + F64(rng.between(-30, 30)), y - rise)
   expect scrolled(tab) != before
   expect_to_match(tab, model)
   tab.finger_up()
