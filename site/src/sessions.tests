@@ -1,7 +1,7 @@
 // Uses the page at random, and compares it with a plain list of the designs that were chosen.
 import random { Rng }
 import test_tabs { BrowserTab, css }
-import ./steps { Pointer, add_to_name, open_phone, scrolled, track, use_slider }
+import ./steps { Pointer, add_to_name, open_phone, scrolled, set_fragment, track, use_slider }
 
 with test_tabs
 
@@ -12,8 +12,14 @@ data Choices {
   name: Text = "",
 }
 
-// Undo and Redo move `at` along the list.
-data Model { designs: List<Choices> = [Choices {}], at: Int = 0, is_typing: Bool = false }
+// Undo and Redo move `at` along the designs. Back and Forward move `entry` along the entries.
+data Model {
+  designs: List<Choices> = [Choices {}],
+  at: Int = 0,
+  is_typing: Bool = false,
+  entries: List<Choices> = [Choices {}],
+  entry: Int = 0,
+}
 
 fn Model.current(self) -> Choices { @designs[@at] }
 
@@ -27,11 +33,26 @@ fn Model.step(edit self, adjust: fn(edit Choices)) {
   @at += 1
 }
 
-type Act = write | enter | leave_box | slide | scroll | arrow_key | animal | ball | undo | redo
+type Act =
+  | write
+  | enter
+  | leave_box
+  | slide
+  | scroll
+  | arrow_key
+  | animal
+  | ball
+  | undo
+  | redo
+  | fragment
+  | back
+  | forward
 
-// The acts that take more than one event come up the most.
-const acts: List<Act> =
-  Act.all + [:write, :write, :write, :slide, :slide, :slide, :scroll, :scroll, :scroll]
+// Some acts come up more often, since they go wrong only when they follow one another.
+const acts: List<Act> = Act.all + [
+  :write, :write, :write, :slide, :slide, :slide, :scroll, :scroll, :fragment, :back, :back,
+  :forward,
+]
 
 // Where each slider may be pressed. Closer together, a finger's drag would count as a tap.
 const wide_stops: List<Int> = [-20, -12, -4, 0, 4, 12, 20]
@@ -49,7 +70,7 @@ test "the page, its address, Undo and Redo hold just the things that were done, 
   set_time_limit(3m)
   var rng = random.new(each(1..=4)), model = Model {}
   tab = open_phone()
-  for _ in 0..50 {
+  for _ in 0..60 {
     perform(tab, pick(edit rng, acts), edit model, edit rng)
     expect_to_match(tab, model)
   }
@@ -118,7 +139,22 @@ fn perform(tab: BrowserTab, act: Act, edit model: Model, edit rng: Rng) {
       model.at = to
       model.is_typing = false
     }
+    :fragment => {
+      set_fragment(tab, "part-{rng.next()}")
+      model.entries.truncate(model.entry + 1)
+      model.entries.push(model.current())
+      model.entry += 1
+    }
+    :back | :forward => {
+      to = if act == :back { model.entry - 1 } else { model.entry + 1 }
+      arrived = model.entries.get(to) else return
+      if act == :back { tab.back() } else { tab.forward() }
+      if arrived != model.current() { model.step(it => it = copy arrived) }
+      model.entry = to
+    }
   }
+
+  model.entries[model.entry] = model.current()
 }
 
 // Scrolls from anywhere across a control, with a wobble and at a slant. Nothing changes on the way.
@@ -139,7 +175,7 @@ fn swipe(tab: BrowserTab, control: Str, model: Model, edit rng: Rng) {
 
 fn expect_to_match(tab: BrowserTab, model: Model) {
   expect choices_shown(tab) == model.current()
-  expect tab.address() == address_of(model.current())
+  expect tab.address().cut('#').0 == address_of(model.current())
   expect tab.is_enabled("Undo") == (model.at > 0)
   expect tab.is_enabled("Redo") == (model.at < model.designs.size - 1)
 }
