@@ -166,7 +166,8 @@ fn swipe(tab: BrowserTab, control: Str, model: Model, edit rng: Rng) {
 
   // Any more of either, and its first 15 pixels could be mostly sideways, which makes it a drag.
   tab.finger_move(control, x + F64(rng.between(-6, 6)), y)
-  rise = if before > 0.0 and rng.chance(0.5) { -80.0 } else { 80.0 }
+  can_go_down = before > 0.0 and tab.bounding_box(control).y + y + 80.0 < 844.0
+  rise = if can_go_down and rng.chance(0.5) { -80.0 } else { 80.0 }
   tab.finger_move(control, x + F64(rng.between(-30, 30)), y - rise)
   expect scrolled(tab) != before
   expect_to_match(tab, model)
