@@ -169,7 +169,10 @@ Undo and Redo as they were, wherever on a slider it starts. So does one that sto
 after a flick, or that's interrupted, as by a call. A tap on the track sets the slider when the
 finger lifts, and the mark follows a sideways drag. This is only tested, with emulated touch.
 
-**A design is kept in its address alone.** The bare address starts afresh. This is only tested.
+**A design is kept in its address alone.** The bare address starts afresh. After Back or Forward, the
+page shows the design that's in the address. Where that changes the design on a page that stayed
+open, it's one step for Undo. Adding or changing only the part after `#` changes no design, and is
+no step. This is only tested.
 
 **The mark stays in view while features are chosen.** Each toggle has a picture of the animal at rest
 with its feature ringed, and the pointer, the focus or a tap rings it on the mark too. This is only

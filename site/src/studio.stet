@@ -7,7 +7,7 @@ import ./drawings/frame { Frame }
 import ./link { link_to, read_link }
 import ./rules/emblem { Emblem, Shape }
 
-pub var chosen = read_link(name => router.query(name))
+pub var chosen = design_in_address()
 
 // The design without the typing and the drags that are under way. Each of those becomes a step of
 // its own when it ends, whatever order the browser reports them in.
@@ -33,8 +33,20 @@ pub var pointed_out: Text? = none
 task follow_with_address {
   restart on @chosen
 
+  if router.arrival == :back_forward and design_in_address() == @chosen { return }
   router.replace(link_to(@chosen))
 }
+
+// Once a # has been added by hand, Back and Forward can change the address without loading the page.
+task follow_back_and_forward {
+  run while router.arrival == :back_forward
+  restart on router.url
+
+  arrived = design_in_address()
+  if arrived != @chosen { change(it => it = arrived) }
+}
+
+fn design_in_address() -> Design { read_link(name => router.query(name)) }
 
 pub fn type_name(take name: Text) { @chosen.club = name }
 
