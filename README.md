@@ -12,12 +12,6 @@ wholly of circular arcs, with its compass construction beside it.
   round **badge** and the **construction sheet** as SVG. The sheet can also be printed.
 - The address holds the whole design, so a bookmark or **Copy link** keeps it.
 
-**A question for the owner: may the ball's radius differ from 46?** The ticket suggests 46, but the
-shared list of radii always fills the dial, so a 46 that isn't on it would be one radius too many.
-The dial's rule comes first, and the ball takes the listed radius that's nearest to 46. That's 46
-for the hare, 46 or 47 for the fox, and 52 for the flamingo. It's 46 for the whale too, apart from
-the very plumpest with four radii, where it's 62.
-
 It's written in Stet, whose pages are experimental, and it's been tried only in Chromium. The
 commands need Node 22.15 or later, and some tests need Chromium.
 
@@ -130,6 +124,11 @@ covers the ball on every call, and would panic sooner than draw one that touched
 to is only tested: it refused no simplicity of 120,000 sampled settings, half of them with features
 kept.
 
+**The dial comes first, and the ball takes the listed radius that's nearest to 46.** The shared list
+always fills the dial, so a 46 that isn't on it would be one radius too many. The ball's radius is
+46 for the hare, 46 or 47 for the fox, and 52 for the flamingo. It's 46 for the whale too, apart
+from the very plumpest with four radii, where it's 62.
+
 **The ball is part of the mark, but isn't a feature.** It's in the construction, Watch it drawn, the
 badge, the sheet, their files and the counts, and none of them cuts off the ball or the animal. On
 the badge, both stay inside the inner ring. In a narrow window, the sheet's zoom buttons are under
@@ -184,9 +183,9 @@ they're closed, hold only circular arcs, and have corners just at the marked poi
 PNGs' pixels back and compare them with the marks. They check that the print styles show just the
 whole sheet, and that it fits A4 and Letter. They also cover the controls, undo, links, counts and
 files, and that the address has each change at once. After a long drag, the address can be about a
-third of a second behind, but a copied link isn't. A name's size is guessed from its characters, and
-tested with the fonts at hand, so a name of unusually wide letters can still overrun the sheet or
-the badge.
+third of a second behind, but a copied link isn't. A reload, Back or a new `#` in that moment goes
+by the address. A name's size is guessed from its characters, and tested with the fonts at hand, so
+a name of unusually wide letters can still overrun the sheet or the badge.
 
 The scripts in `test/` drive the built site in Chromium, for what a page test can't see. They check
 that **Print** starts printing, on one page on its side, that the focus shows wherever Tab goes,
