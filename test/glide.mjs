@@ -24,7 +24,9 @@ await withTab("/", async (tab) => {
   // The events carry their own times, so the flick is as quick on a slow machine.
   const start = Date.now() / 1000;
   await touch("touchStart", [{ x: 5, y: 830 }], start);
-  for (let i = 1; i <= 8; i++) await touch("touchMove", [{ x: 5, y: 830 - 50 * i }], start + i / 125);
+  for (let i = 1; i <= 8; i++) {
+    await touch("touchMove", [{ x: 5, y: 830 - 50 * i }], start + i / 125);
+  }
   await touch("touchEnd", [], start + 8 / 125);
   await tab.run(() => new Promise((resolve) => addEventListener("scroll", () => resolve())));
 

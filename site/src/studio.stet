@@ -33,11 +33,12 @@ pub var pointed_out: Text? = none
 task follow_with_address {
   restart on @chosen
 
+  // Rewriting an address that Back or Forward has just brought up would drop its #.
   if router.arrival == :back_forward and design_in_address() == @chosen { return }
   router.replace(link_to(@chosen))
 }
 
-// Once a # has been added by hand, Back and Forward can change the address without loading the page.
+// Once a # has been added by hand, Back and Forward can change the address of a page that's open.
 task follow_back_and_forward {
   run while router.arrival == :back_forward
   restart on router.url
@@ -54,6 +55,7 @@ pub fn finish_typing() { record(Design { ..@settled, club: @chosen.club }) }
 
 // Shows part of a slider's move. Call `finish_sliding` when it's over.
 pub fn slide(slider: Slider, position: Int) {
+  // A tap on the thumb isn't a change, so it doesn't end the typing.
   if position == @chosen.position(slider) { return }
   finish_typing()
   @chosen.slide(slider, position)

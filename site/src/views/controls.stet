@@ -144,6 +144,7 @@ view LabeledSlider(slider: Slider, label: Str, reading: Str, low: Int, high: Int
     studio.cancel_sliding(slider)
   }
 
+  // Touch events mark a finger's stay, since one that lands during a scroll has no pointer events.
   <label class="slider">
     <span>{label}</span>
     <span class="reading">{reading}</span>
