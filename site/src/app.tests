@@ -25,6 +25,16 @@ test "each slider moves its own part, and says where it is" {
     == ["100% reaching", "25% bowed", "40% tucked", "60% lean", "2 of 7 removed", "at most 5"]
 }
 
+test "each animal has its own words for its pose" {
+  (animal, readings) = each(
+    ("fox", "50% sniffing, 5% pricked, 100% curled in"),
+    ("whale", "50% diving, 5% raised, 100% spread"),
+    ("hare", "50% landing, 5% pricked, 100% gathered"),
+  )
+  tab = open_tab("/?animal={animal}&a=-10&b=1&c=-20")
+  expect tab.texts(css(".reading"))[..3].join(", ") == readings
+}
+
 test "the mark has no more radii than the dial allows" {
   tab = open_tab("/")
   for limit in 4..=9 {

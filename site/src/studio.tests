@@ -4,6 +4,19 @@ import ./steps { add_to_name, open_phone, track, track_x, track_y, use_slider }
 
 with test_tabs
 
+test "a press that changes nothing is no step, and leaves what there was to redo" {
+  tab = open_tab("/")
+  tab.click("Plum")
+  tab.click("Undo")
+  for button in ["Reset", "Coral", "Every circle"] {
+    tab.click(button)
+    expect tab.is_disabled("Undo")
+  }
+
+  tab.click("Redo")
+  expect tab.attribute("Plum", "aria-pressed") == "true" and tab.address().contains("&ink=plum&")
+}
+
 test "undoing a slider's move leaves the name that was typed just before it" {
   set_time_limit(2m)
   (slider, from, to) = each(

@@ -16,6 +16,16 @@ test "the sheet has the club's name, or one to be going on with" {
   expect tab.texts(css(".sheet .title")) == ["The Hare Club"]
 }
 
+test "a name of more than 26 characters is broken in two, if it has a space" {
+  tab = open_tab("/")
+  tab.type("Name", "Ashby and District Runners")
+  expect tab.texts(css(".sheet .title")) == ["Ashby and District Runners"]
+  tab.type("Name", "Ashby and District Harriers")
+  expect tab.texts(css(".sheet .title")) == ["Ashby and", "District Harriers"]
+  tab.type("Name", "AshbyAndDistrictHarriersClub")
+  expect tab.texts(css(".sheet .title")) == ["AshbyAndDistrictHarriersClub"]
+}
+
 test "the sheet describes the mark as it's been simplified" {
   tab = open_tab("/?animal=whale&simple=7")
 

@@ -78,6 +78,21 @@ test "a radius is singled out until it's pressed again, or leaves the list" {
   expect tab.count(faded) == 0 and not tab.is_visible("Radius 12")
 }
 
+test "each radius has a color of its own, which stays when simplifying frees another radius" {
+  tab = open_tab("/?animal=whale")
+  before = radius_colors(tab)
+  expect before.size == 6 and Set.of(before.map(((_, color)) => color)).size == 6
+  tab.type("Simplicity", "7")
+  after = radius_colors(tab)
+  expect after.size == 5 and after == before.filter(((radius, _)) => radius != "12")
+}
+
+// Each button's radius, and the style that colors it.
+fn radius_colors(tab: BrowserTab) -> List<(Text, Text)> {
+  tab.texts(css(".radii b"))
+    .map(radius => (radius, tab.attribute("Radius {radius}", "style") else panic("no color")))
+}
+
 test "the tiny mark is simpler than the full one, and follows the pose" {
   tiny = css("[aria-label='The tiny mark at 16 pixels'] path")
   tab = open_tab("/")

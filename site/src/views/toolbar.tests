@@ -46,3 +46,22 @@ test "a surprise and a reset keep the animal and its color, and can be undone" {
   tab.click("Undo")
   expect shown_path(tab) == before
 }
+
+const fox_link = "/?animal=fox&a=5&b=-6&c=7&plump=8&simple=3&radii=8&facing=right&ink=sea&club=Elm"
+
+test "Reset puts all six sliders back, and leaves the facing and the name" {
+  tab = open_tab(fox_link)
+  tab.click("Reset")
+  expect tab.is_checked("Face right") and tab.value("Name") == "Elm"
+  expect tab.address()
+    == "/?animal=fox&a=0&b=0&c=0&plump=0&simple=0&radii=6&facing=right&ink=sea&club=Elm"
+}
+
+test "Surprise me changes only the pose and the plumpness, as one step" {
+  tab = open_tab(fox_link)
+  tab.click("Surprise me")
+  expect tab.address() != fox_link and tab.address().starts_with("/?animal=fox&")
+  expect tab.address().ends_with("&simple=3&radii=8&facing=right&ink=sea&club=Elm")
+  tab.click("Undo")
+  expect tab.address() == fox_link and tab.is_disabled("Undo")
+}
