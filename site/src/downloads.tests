@@ -1,11 +1,11 @@
 import crc
-import test_tabs { css, open_tab, becomes_true }
+import test_tabs { open_tab, becomes_true }
 import ./design { Design }
 import ./drawings/picture { Picture, read_png }
 import ./geometry/vector { Vector }
 import ./rules/emblem { Emblem, Shape }
 import ./rules/pixels { Stencil, differing_pixels }
-import ./steps { shown_path }
+import ./page_helpers { shown_path, tiny_path }
 
 with test_tabs
 
@@ -28,10 +28,8 @@ test "the mark's file is the mark on the page" {
 test "the tiny mark's file is the tiny mark" {
   tab = open_tab("/")
   tab.click("Download the tiny mark as SVG")
-  tiny =
-    tab.attribute(css("[aria-label='The tiny mark at 16 pixels'] path"), "d") else panic("no path")
   expect tab.downloads()[0].name == "flamingo-tiny-mark.svg"
-  expect tab.downloads()[0].text().contains(tiny)
+  expect tab.downloads()[0].text().contains(tiny_path(tab))
 }
 
 test "the sheet's file escapes the club's name, and has no control characters" {

@@ -1,6 +1,6 @@
 import test_tabs { BrowserTab, css, open_blank_tab, open_tab, wait }
 import ./animals/animal { Animal }
-import ./steps { path_for, set_fragment, shown_path, simplicity_reading, steps_shown }
+import ./page_helpers { path_for, set_fragment, shown_path, simplicity_reading, steps_shown }
 
 with test_tabs
 

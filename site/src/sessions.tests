@@ -1,7 +1,9 @@
 // Uses the page at random, and compares it with a plain list of the designs that were chosen.
 import random { Rng }
 import test_tabs { BrowserTab, css }
-import ./steps { Pointer, add_to_name, open_phone, scrolled, set_fragment, track, use_slider }
+import ./page_helpers {
+  Pointer, add_to_name, open_phone, scrolled, set_fragment, track, use_slider,
+}
 
 with test_tabs
 

@@ -1,6 +1,6 @@
 // What counts as one step for Undo and Redo.
 import test_tabs { BrowserTab, css, open_tab }
-import ./steps { add_to_name, open_phone, track, track_x, track_y, use_slider }
+import ./page_helpers { add_to_name, open_phone, track, track_x, track_y, use_slider }
 
 with test_tabs
 

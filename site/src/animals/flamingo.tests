@@ -1,4 +1,4 @@
-import test_tabs { BrowserTab, css, open_tab }
+import test_tabs { css, open_tab }
 import ../drawings/paths { outlines_path }
 import ../drawings/reading { corners_in, radii_in, read_outlines }
 import ../rules/emblem { Emblem, Shape, loosest_limit, tightest_limit }
@@ -6,7 +6,7 @@ import ../rules/joining { join }
 import ../rules/shapes { every_choice, extreme_shapes, keeping_some, scattered_shapes }
 import ../rules/sketch { Sketch }
 import ../rules/snapping { snap }
-import ../steps { shown_path }
+import ../page_helpers { shown_path, tiny_path }
 import ./animal { Animal, farthest }
 import ./leg { shin_and_foot, standing_leg }
 
@@ -66,10 +66,6 @@ test "in every mark, the front of the standing leg runs cleanly into the foot" {
       expect levels[i].front - foremost < 5.0
     }
   }
-}
-
-fn tiny_path(tab: BrowserTab) -> Text {
-  tab.attribute(css("#tiny-mark [role=img] path"), "d") else panic("there's no tiny mark")
 }
 
 fn expect_sturdy_leg(path: Str, shape: Shape) {

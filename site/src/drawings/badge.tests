@@ -1,6 +1,6 @@
 import test_tabs { open_tab }
 import ../rules/emblem { Emblem, Shape }
-import ../steps { shown_path }
+import ../page_helpers { shown_path }
 
 test "the mark stays clear of the badge's inner ring" (shape: Shape) {
   mark = Emblem.of(shape).full.mark

@@ -5,7 +5,7 @@ import ../geometry/vector { Vector }
 import ../link { link_to }
 import ../rules/emblem { Emblem, Shape }
 import ../rules/shapes { extreme_shapes, keeping_some, scattered_shapes }
-import ../steps { shown_path }
+import ../page_helpers { shown_path }
 import ./badge { Badge }
 import ./paths { outlines_path }
 import ./reading { numbers_in, read_outlines }

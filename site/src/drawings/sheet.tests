@@ -2,7 +2,7 @@ import test_tabs { BrowserTab, css, open_tab }
 import ../animals/animal { Animal }
 import ../link { link_to }
 import ../rules/emblem { Shape }
-import ../steps { shown_path }
+import ../page_helpers { shown_path }
 
 with test_tabs
 

@@ -3,7 +3,9 @@ import test_tabs { BrowserTab, css, open_tab, role, wait }
 import ../drawings/reading { Stroke, radii_in, read_outlines }
 import ../geometry/vector { Vector }
 import ../rules/emblem { Shape }
-import ../steps { path_for, shown_path, simplicity_reading }
+import ../page_helpers {
+  expect_tiny_everywhere, path_for, shown_path, simplicity_reading, tiny_path,
+}
 
 with test_tabs
 
@@ -82,10 +84,7 @@ test "the steps, the tiny mark and the buttons' pictures have no ball, and no no
   ball = shown_path(tab).strip_prefix(shown_path(plain)) else panic("the whale has changed")
   holders = ["#mark", "#construction", "#solid-mark", "#badge", "#sheet", "body"]
   expect holders.map(holder => tab.count(css("{holder} path[d*='{ball}']"))) == [1, 1, 1, 1, 2, 6]
-
-  tiny = "path[d='{plain.attribute(css("#tiny-mark [role=img] path"), "d") else ""}']"
-  expect [".sizes", "#tiny-mark", "#sheet"].map(place => tab.count(css("{place} {tiny}")))
-    == [4, 2, 3]
+  expect_tiny_everywhere(tab, tiny_path(plain))
 }
 
 test "keeping a feature doesn't move the ball, which is no step of Simplicity" {

@@ -1,6 +1,8 @@
-import test_tabs { BrowserTab, css, open_blank_tab, open_tab, role }
+import test_tabs { BrowserTab, css, open_tab, role }
 import ../drawings/reading { read_outlines }
-import ../steps { path_for, shown_path, simplicity_reading, steps_shown }
+import ../page_helpers {
+  open_phone, path_for, shown_path, simplicity_reading, steps_shown, tiny_path,
+}
 
 with test_tabs
 
@@ -28,9 +30,8 @@ test "a flamingo that keeps its eye has six steps, and one hole at the end of th
   tab.type("Simplicity", "6")
   expect simplicity_reading(tab) == "6 of 6 removed"
   eye = read_outlines(path_for(Shape {}))[2]
-  for place in ["#mark path", "#badge path[fill-rule]", "#tiny-mark [role=img] path"] {
-    expect read_outlines(tab.attribute(css(place), "d") else "")[1..] == [eye]
-  }
+  badge = tab.attribute(css("#badge path[fill-rule]"), "d") else panic("there's no badge")
+  for path in [shown_path(tab), badge, tiny_path(tab)] { expect read_outlines(path)[1..] == [eye] }
 
   expect tab.count(css("#construction path[d='{shown_path(tab)}']")) == 1
   expect tab.attribute(css(".animals button:first-child path"), "d") == pictures
@@ -101,10 +102,7 @@ test "the pointer or the focus on a toggle rings its feature on the mark, even i
 }
 
 test "on a phone, a tap rings the feature where the mark has it" {
-  tab = open_blank_tab()
-  tab.add_touch_screen()
-  tab.resize(390, 700)
-  tab.visit("/?animal=hare&a=15")
+  tab = open_phone("/?animal=hare&a=15", height: 700)
   tab.tap("Scut")
   expect kept(tab) == ["Scut"]
   expect tab.bounding_box(css(".spotlight")) == tab.bounding_box(css("#mark svg"))
@@ -116,8 +114,7 @@ test "wherever the tiny whale is shown, a notice names the kept drops that it le
   expect steps_shown(tab) == ["Eye", "Right lobe", "Left lobe", "Flipper"]
   details = read_outlines(path_for(Shape { animal: :whale }))[1..4]
   expect read_outlines(shown_path(tab))[1..] == details
-  tiny = tab.attribute(css("#tiny-mark [role=img] path"), "d") else ""
-  expect read_outlines(tiny)[1..] == details[..1]
+  expect read_outlines(tiny_path(tab))[1..] == details[..1]
 
   expect notices(tab) == List.filled(3, Text("The tiny mark leaves out Back drop and Front drop."))
   tab.click("Back drop")
@@ -132,7 +129,7 @@ fn notices(tab: BrowserTab) -> List<Text> {
 
 test "every picture of the tiny mark leaves its holes open" {
   tab = open_tab("/?keep=eye")
-  tiny = "path[d='{tab.attribute(css("#tiny-mark [role=img] path"), "d") else ""}']"
+  tiny = "path[d='{tiny_path(tab)}']"
   expect tab.count(css(tiny)) == 9 and tab.count(css("{tiny}[fill-rule=evenodd]")) == 9
 }
 

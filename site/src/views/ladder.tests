@@ -2,7 +2,7 @@ import test_tabs { css, open_tab }
 import ../drawings/reading { read_outlines }
 import ../rules/emblem { Emblem, Shape }
 import ../rules/pixels { differing_pixels }
-import ../steps { shown_path, simplicity_reading, steps_shown }
+import ../page_helpers { shown_path, simplicity_reading, steps_shown }
 
 with test_tabs
 

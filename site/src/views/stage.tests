@@ -5,7 +5,7 @@ import ../geometry/vector { Vector }
 import ../link { link_to }
 import ../rules/emblem { Shape }
 import ../rules/shapes { extreme_shapes, scattered_shapes }
-import ../steps { shown_path }
+import ../page_helpers { expect_tiny_everywhere, shown_path, tiny_path }
 
 with test_tabs
 
@@ -94,12 +94,11 @@ fn radius_colors(tab: BrowserTab) -> List<(Text, Text)> {
 }
 
 test "the tiny mark is simpler than the full one, and follows the pose" {
-  tiny = css("[aria-label='The tiny mark at 16 pixels'] path")
   tab = open_tab("/")
-  before = tab.attribute(tiny, "d") else ""
+  before = tiny_path(tab)
   expect read_outlines(before).size == 1 and corners_in(before).size == 3
   tab.type("Neck", "15")
-  expect tab.attribute(tiny, "d") != before
+  expect tiny_path(tab) != before
 }
 
 test "the compass draws the mark and then goes, even if the animal changes meanwhile" {
@@ -158,10 +157,7 @@ test "the page draws both marks as the rules' tests do, and doesn't ease the pos
   tab = open_tab("/{link_to(Design { shape, simplicity: 3 })}")
   expect shown_path(tab) == outlines_path(emblem.simplified(3).mark.outlines)
   expect tab.count(css("#mark .note")) == 0
-
-  tiny = "path[d='{outlines_path(emblem.tiny.mark.outlines)}']"
-  expect [".sizes", "#tiny-mark", "#sheet"].map(place => tab.count(css("{place} {tiny}")))
-    == [4, 2, 3]
+  expect_tiny_everywhere(tab, outlines_path(emblem.tiny.mark.outlines))
 }
 
 test "the button in the construction's corner doesn't cover the name of a fox's ear" {

@@ -7,6 +7,19 @@ pub fn shown_path(tab: BrowserTab) -> Text {
   tab.attribute(css("#mark path"), "d") else panic("there's no mark")
 }
 
+// The tiny mark that's offered for saving, which has to be the one beside the mark too.
+pub fn tiny_path(tab: BrowserTab) -> Text {
+  path = tab.attribute(css("#tiny-mark [role=img] path"), "d") else panic("there's no tiny mark")
+  expect tab.attribute(css("[aria-label='The tiny mark at 16 pixels'] path"), "d") == path
+  path
+}
+
+// The stage has the tiny mark at four sizes, its offer at two and the sheet at three.
+pub fn expect_tiny_everywhere(tab: BrowserTab, path: Str) {
+  places = [".sizes", "#tiny-mark", "#sheet"]
+  expect places.map(place => tab.count(css("{place} path[d='{path}']"))) == [4, 2, 3]
+}
+
 pub fn path_for(shape: Shape, removed: Int = 0) -> Text {
   outlines_path(Emblem.of(shape).simplified(removed).mark.outlines)
 }
@@ -19,11 +32,11 @@ pub fn simplicity_reading(tab: BrowserTab) -> Text {
   tab.attribute("Simplicity", "aria-valuetext") else panic("there's no reading")
 }
 
-pub fn open_phone() -> BrowserTab {
+pub fn open_phone(address: Str = "/", height: Int = 844) -> BrowserTab {
   tab = open_blank_tab()
   tab.add_touch_screen()
-  tab.resize(390, 844)
-  tab.visit("/")
+  tab.resize(390, height)
+  tab.visit(address)
   tab
 }
 
