@@ -40,28 +40,36 @@ test "the sheet's file escapes the club's name, and has no control characters" {
     and text.contains("A flamingo in 56 arcs of 6 radii")
 }
 
-// These are checksums of the files that were saved before a club could keep features.
-test "with nothing kept, the link and every SVG file are as they always were" {
-  set_time_limit(2m)
-  keep = each("", "&keep=", "&keep=%FF,,beak")
-  tab = open_tab("/?animal=hare&a=19&b=8&c=-6&plump=20&radii=5&simple=3{keep}")
-  for piece in ["mark", "tiny mark", "badge", "sheet"] { tab.click("Download the {piece} as SVG") }
-  expect tab.downloads().map(file => Int(crc.crc32(0, file.body)))
-    == [3982146657, 3786018315, 2476362492, 201462690]
-  expect tab.address()
-    == "/?animal=hare&a=19&b=8&c=-6&plump=20&simple=3&radii=5&facing=left&ink=coral&club="
+// A link that a club has saved, with the address that it opens and the checksums of its SVG files.
+data SavedLink { link: Text, address: Text, checksums: List<Int> }
+
+const hare_link = SavedLink {
+  link: "/?animal=hare&a=19&b=8&c=-6&plump=20&radii=5&simple=3",
+  address: "/?animal=hare&a=19&b=8&c=-6&plump=20&simple=3&radii=5&facing=left&ink=coral&club=",
+  checksums: [3982146657, 3786018315, 2476362492, 201462690],
 }
 
-// These are checksums of the files that were saved before there was a ball.
-test "with the ball off, the link and every SVG file are as they always were" {
+const fox_link = SavedLink {
+  link: "/?animal=fox&keep=eye&simple=3",
+  address: "/?animal=fox&a=0&b=0&c=0&plump=0&simple=3&radii=6&facing=left&ink=coral&club=&keep=eye",
+  checksums: [368989456, 124394737, 643298529, 2624417641],
+}
+
+test "a saved link goes on giving the same files, even with an ending that chooses nothing" {
   set_time_limit(2m)
-  ball = each("", "&ball=", "&ball=no", "&ball=%FF")
-  tab = open_tab("/?animal=fox&keep=eye&simple=3{ball}")
+  (saved, ending) = each(
+    (hare_link, ""),
+    (hare_link, "&keep="),
+    (hare_link, "&keep=%FF,,beak"),
+    (fox_link, ""),
+    (fox_link, "&ball="),
+    (fox_link, "&ball=no"),
+    (fox_link, "&ball=%FF"),
+  )
+  tab = open_tab("{saved.link}{ending}")
   for piece in ["mark", "tiny mark", "badge", "sheet"] { tab.click("Download the {piece} as SVG") }
-  expect tab.downloads().map(file => Int(crc.crc32(0, file.body)))
-    == [368989456, 124394737, 643298529, 2624417641]
-  expect tab.address()
-    == "/?animal=fox&a=0&b=0&c=0&plump=0&simple=3&radii=6&facing=left&ink=coral&club=&keep=eye"
+  expect tab.downloads().map(file => Int(crc.crc32(0, file.body))) == saved.checksums
+  expect tab.address() == saved.address
 }
 
 test "each mark is saved as a square PNG of its own size" {

@@ -36,7 +36,6 @@ test "the design outlasts a reload" {
   tab = open_tab("/")
   tab.click("Fox")
   tab.type("Ears", "-11")
-  wait(1s)
   tab.reload()
   expect shown_path(tab) == path_for(Shape { animal: :fox, pose: [0, -11, 0] })
 }
@@ -53,10 +52,8 @@ test "a damaged link keeps what can be read" {
 test "a name that's typed and then erased doesn't linger in the address" {
   tab = open_tab("/")
   tab.type("Name", "Waders")
-  wait(1s)
   expect tab.address().ends_with("club=Waders")
   tab.type("Name", "")
-  wait(1s)
   expect tab.address().ends_with("club=")
 }
 
@@ -111,7 +108,6 @@ fn design_shown(tab: BrowserTab) -> (List<Text>, Text, Text?, Text) {
 test "the bare address starts afresh, whatever was designed before" {
   tab = open_tab(whale_link)
   tab.click("Fox")
-  wait(1s)
   tab.close()
   fresh = open_tab("/")
   expect shown_path(fresh) == path_for(Shape {}) and fresh.value("Name") == ""
@@ -138,16 +134,6 @@ test "each feature's name in the address is in lower case, with hyphens for spac
   keep = "eye%2Cfar-inner-ear%2Chead%2Cinner-ear%2Cknee%2Cscut%2Cthigh"
   tab = open_tab("/?animal=hare&club=R%26D&keep={keep}")
   expect tab.address().ends_with("&club=R%26D&keep={keep}") and steps_shown(tab).is_empty()
-}
-
-test "another animal keeps the features that it has too, and a surprise or a reset keeps them all" {
-  tab = open_tab("/?animal=hare&keep=eye,inner-ear,scut")
-  tab.click("Fox")
-  expect tab.address().ends_with("&keep=eye%2Cinner-ear")
-  for button in ["Whale", "Surprise me", "Reset", "Hare"] {
-    tab.click(button)
-    expect tab.address().ends_with("&keep=eye") and simplicity_reading(tab) == "0 of 6 removed"
-  }
 }
 
 test "after Back or Forward, the page, the address and Copy link give the same design" {

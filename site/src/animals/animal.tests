@@ -87,7 +87,7 @@ fn fingerprint(shapes: [Shape]) -> u32 {
 
 // A club's saved link has to go on giving its emblem. Change a number here only to redraw an
 // animal.
-test "with nothing kept, each animal is drawn as it always was" {
+test "a saved link with nothing kept goes on giving the same marks" {
   set_time_limit(2m)
   (animal, expected) =
     each((Animal.flamingo, 3928212816), (:fox, 735750451), (:whale, 3371906359), (:hare, 473382392))

@@ -61,14 +61,15 @@ test "a toggle leaves Simplicity alone if there are steps enough, and works by k
   expect tab.is_focused("Bib") and tab.address().ends_with("&keep=bib%2Ctail-tag")
 }
 
-test "the toggles follow a link, and then the animal" {
-  tab = open_tab("/?animal=hare&keep=eye,inner-ear,scut,wing")
+test "another animal keeps the features that it has too, and a surprise or a reset keeps them all" {
+  tab = open_tab("/?animal=hare&keep=eye,inner-ear,scut{each("", ",wing")}")
   expect kept(tab) == ["Eye", "Inner ear", "Scut"]
   tab.click("Fox")
-  expect kept(tab) == ["Eye", "Inner ear"]
-  for button in ["Whale", "Surprise me", "Reset"] {
+  expect kept(tab) == ["Eye", "Inner ear"] and tab.address().ends_with("&keep=eye%2Cinner-ear")
+  for button in ["Whale", "Surprise me", "Reset", "Hare"] {
     tab.click(button)
-    expect kept(tab) == ["Eye"]
+    expect kept(tab) == ["Eye"] and tab.address().ends_with("&keep=eye")
+    expect simplicity_reading(tab) == "0 of 6 removed"
   }
 }
 

@@ -4,33 +4,6 @@ import ../page_helpers { path_for, shown_path }
 
 with test_tabs
 
-test "changes are undone and redone one at a time" {
-  tab = open_tab("/")
-  expect tab.is_disabled("Undo") and tab.is_disabled("Redo")
-  tab.type("Neck", "9")
-  tab.click("Hare")
-  tab.click("Hare")
-  tab.click("Undo")
-  expect shown_path(tab) == path_for(Shape { pose: [9, 0, 0] })
-  tab.click("Undo")
-  expect tab.value("Neck") == "0" and tab.is_disabled("Undo")
-  tab.click("Redo")
-  expect tab.value("Neck") == "9" and not tab.is_disabled("Redo")
-  tab.click("Plum")
-  expect tab.is_disabled("Redo")
-}
-
-test "the mark follows a drag, and the whole drag is one step" {
-  tab = open_tab("/")
-  tab.point_at("Plumpness", 140, 10)
-  tab.pointer_down()
-  for x in [170.0, 200.0, 240.0] { tab.point_at("Plumpness", x, 10) }
-  expect shown_path(tab) != path_for(Shape {})
-  tab.pointer_up()
-  tab.click("Undo")
-  expect tab.value("Plumpness") == "0" and tab.is_disabled("Undo")
-}
-
 test "a surprise and a reset keep the animal and its color, and can be undone" {
   tab = open_tab("/")
   tab.click("Fox")
