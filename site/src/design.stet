@@ -7,10 +7,10 @@ import ./rules/simplifying { Version }
 // A longer name would be too small to read on a badge.
 pub const longest_name = 40
 
-// Every animal has this many optional circles.
+// Every animal has this many features.
 pub const simplest = 7
 
-// How many optional circles are removed.
+// How many features are removed.
 pub type Simplicity = Int where 0 <= it <= simplest
 
 pub table Ink | label: Str | color: Literal {
@@ -53,7 +53,7 @@ pub fn Design.slide(edit self, slider: Slider, position: Int) {
   }
 }
 
-// The mark with this many of its optional circles removed, and with the ball if that's on.
+// The mark with this many of its features removed, and with the ball if that's on.
 pub fn Design.version(self, emblem: Emblem, removed: Int) -> Version {
   spec alone = emblem.simplified(removed)
   claim if not @has_ball { identical(result, alone) }

@@ -42,13 +42,13 @@ pub fn read_link(query: fn(Str) -> Text?) -> Design {
 fn in_link(feature: Str) -> Text { feature.lower_ascii().replace(" ", "-") }
 
 fn shortened(name: Str) -> Text {
-  var kept = ""
+  var start = ""
   for letter in name.chars {
-    if kept.char_count() == longest_name { break }
-    kept.push_char(letter)
+    if start.char_count() == longest_name { break }
+    start.push_char(letter)
   }
 
-  kept
+  start
 }
 
 fn number(text: Text?) -> Int { text?.to_int() else 0 }

@@ -19,17 +19,17 @@ pub live can_redo = @history.can_redo() and @chosen == @settled
 
 // This is separate so that the emblem is only worked out again when its shape changes.
 pub live shape = @chosen.shape
-pub live drawn = Emblem.of(@shape)
-pub live version = @chosen.version(@drawn, @chosen.simplicity)
+pub live emblem = Emblem.of(@shape)
+pub live version = @chosen.version(@emblem, @chosen.simplicity)
 
-// Framing the full mark keeps the picture still while it's simplified.
-pub live stage = Frame.around(@chosen.version(@drawn, 0).mark.arcs(), 0.135)
+// Framing the full mark holds the picture still while it's simplified.
+pub live frame = Frame.around(@chosen.version(@emblem, 0).mark.arcs(), 0.135)
 
 // The feature whose toggle has the pointer or the focus.
 pub var pointed_out: Text? = none
 
-// The address is the only place where a design is kept, so this doesn't wait for a pause. The
-// router keeps within a browser's limit on changes by itself.
+// The address is the only place where a design is saved, so this doesn't wait for a pause. The
+// router stays within a browser's limit on changes by itself.
 task follow_with_address {
   restart on @chosen
 
@@ -124,7 +124,7 @@ pub fn shuffle() {
   change(it => it.shape = Shape { ..it.shape, pose, plumpness })
 }
 
-// Puts the sliders back, and keeps the other choices.
+// Puts the sliders back, and leaves the other choices.
 pub fn reset_sliders() {
   change(it => {
     it.shape = Shape {

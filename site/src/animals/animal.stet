@@ -53,10 +53,10 @@ pub fn Animal.figure(self, pose: Pose, plumpness: Setting) -> Figure {
   }
 }
 
-// The names of its optional circles, in alphabetical order. They're the same at every setting.
+// The names of its features, in alphabetical order. They're the same at every setting.
 pub fn Animal.features(self) -> List<Text> {
-  parts = @figure([0, 0, 0], 0).rings.flat_map(ring => ring).filter_map(peg => peg.part)
-  Map.of(parts, part => (part, true)).keys().sorted()
+  names = @figure([0, 0, 0], 0).rings.flat_map(ring => ring).filter_map(peg => peg.feature)
+  Map.of(names, name => (name, true)).keys().sorted()
 }
 
 // Whether the feature is a piece of ink by itself.

@@ -60,7 +60,7 @@ test "pegs that share a name are the same circle" (animal: Animal, pose: Pose, p
 
 test "an animal's features are its steps' names, in alphabetical order" (shape: Shape) {
   steps = Emblem.of(Shape { ..shape, kept: [] }).steps
-  expect shape.animal.features() == steps.map(step => step.circle).sorted()
+  expect shape.animal.features() == steps.map(step => step.feature).sorted()
 }
 
 test "each slider moves some peg by a good way" {
@@ -97,7 +97,7 @@ test "a saved link with nothing kept goes on giving the same marks" {
 
 test "a hare whose first steps are nearly tied keeps its steps and its paths" {
   hare = Shape { animal: :hare, pose: [19, 8, -6], plumpness: 20, most_radii: 5 }
-  expect Emblem.of(hare).steps.map(step => step.circle)
+  expect Emblem.of(hare).steps.map(step => step.feature)
     == ["Eye", "Head", "Knee", "Far inner ear", "Inner ear", "Thigh", "Scut"]
   expect fingerprint([hare]) == 2011862511
 }

@@ -8,12 +8,12 @@ pub fn fitting_size(text: Str, room: F64, largest: F64, spacing: F64 = 0.0) -> F
   min(largest, room / ems).floor()
 }
 
-// A long title is broken in two, at the space that's nearest its middle.
-pub fn title_lines(title: Str) -> List<Text> {
-  if title.char_count() <= 26 { return [title] }
-  spaces = List.filled_by(title.size, at => at).filter(at => title[at] == ' ')
-  middle = spaces.min_by(at => (2 * at - title.size).abs()) else return [title]
-  [title[..middle], title[middle + 1..]]
+// Long text is broken in two, at the space that's nearest its middle.
+pub fn balanced_lines(text: Str) -> List<Text> {
+  if text.char_count() <= 26 { return [text] }
+  spaces = List.filled_by(text.size, at => at).filter(at => text[at] == ' ')
+  middle = spaces.min_by(at => (2 * at - text.size).abs()) else return [text]
+  [text[..middle], text[middle + 1..]]
 }
 
 fn width_in_ems(letter: Char) -> F64 {

@@ -5,7 +5,7 @@ import ../rules/emblem { Emblem }
 import ../rules/mark { Mark }
 import ./construction { Construction, Diamond, Dot, Paper }
 import ./frame { Frame }
-import ./lettering { fitting_size, serif, title_lines }
+import ./lettering { fitting_size, serif, balanced_lines }
 import ./paths { outlines_path }
 import ./plan { Family, circles, families, whole_circle }
 
@@ -53,7 +53,7 @@ pub view Sheet(design: Design, emblem: Emblem) {
 }
 
 view Title(text: Str) {
-  lines = title_lines(text)
+  lines = balanced_lines(text)
   first_size = fitting_size(lines[0], column_width, if lines.size == 1 { 46.0 } else { 27.0 })
   size = fitting_size(lines[lines.size - 1], column_width, first_size)
 
@@ -105,7 +105,7 @@ view Kept(design: Design) {
       <text class="kept" x={i / 4 * 108} y={i % 4 * 18 - 6}>{feature}</text>
     }
     if design.tiny_notice() is some(notice) {
-      for i, line in title_lines(notice) key i {
+      for i, line in balanced_lines(notice) key i {
         <text class="left-out" y={72 + i * 17} font-style="italic">{line}</text>
       }
     }

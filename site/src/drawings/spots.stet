@@ -10,7 +10,7 @@ const margin = 50.0
 // since a large hollow's is far outside the animal.
 pub fn ring_round(feature: Str, sketch: Sketch) -> Circle {
   places = sketch.stops()
-    .filter(stop => stop.peg.part == feature)
+    .filter(stop => stop.peg.feature == feature)
     .flat_map(
       stop => [0.25, 0.75].map(
         share => stop.peg.circle.point_at(stop.arriving + stop.turn() * share)

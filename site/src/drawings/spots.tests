@@ -7,7 +7,7 @@ test "a feature's ring is near enough to take in its points and some of its own 
   for feature in shape.animal.features() {
     ring = ring_round(feature, full.sketch)
     expect ring.radius < 250.0
-    for stop in full.sketch.stops().filter(stop => stop.peg.part == feature) {
+    for stop in full.sketch.stops().filter(stop => stop.peg.feature == feature) {
       circle = stop.peg.circle
       if stop.peg.is_point() {
         expect ring.center.distance_to(circle.center) < ring.radius

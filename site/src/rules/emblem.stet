@@ -53,7 +53,7 @@ pub data Emblem { pose: Pose, radii: List<Int>, full: Version, steps: List<Step>
 
 pub fn Emblem.of(shape: Shape) -> Emblem {
   claim result.radii.size <= shape.most_radii
-  claim result.keeps_rules(shape)
+  claim result.obeys_rules(shape)
   claim result.shows(shape.animal.figure(result.pose, shape.plumpness))
   claim result.is_eased_least(shape)
   claim Sketch.of(shape.animal.figure([0, 0, 0], shape.plumpness)) is some(sketch)
@@ -68,7 +68,7 @@ pub fn Emblem.of(shape: Shape) -> Emblem {
 // eased toward rest, where the tests have drawn every animal, plumpness and limit.
 fn nearest_drawable(shape: Shape, radii: [Int]) -> Emblem {
   require not radii.has(0)
-  claim identical(result.radii, radii) and result.keeps_rules(shape)
+  claim identical(result.radii, radii) and result.obeys_rules(shape)
   claim result.shows(shape.animal.figure(result.pose, shape.plumpness))
   claim result.is_eased_least(shape)
 
@@ -80,8 +80,8 @@ fn nearest_drawable(shape: Shape, radii: [Int]) -> Emblem {
 }
 
 // Every mark is of the chosen animal, plumpness and facing, in the emblem's pose, and the steps go
-// on until there's no optional circle left but the kept ones.
-pub spec fn Emblem.keeps_rules(self, shape: Shape) -> Bool {
+// on until there's no feature left but the kept ones.
+pub spec fn Emblem.obeys_rules(self, shape: Shape) -> Bool {
   Sketch.of(shape.animal.figure(@pose, shape.plumpness)) is some(sketch)
     and @full.is_drawn_from(as_chosen(snap(sketch, @radii), shape), @radii)
     and are_gentlest(@full, @steps, @radii, shape.kept)
@@ -89,7 +89,7 @@ pub spec fn Emblem.keeps_rules(self, shape: Shape) -> Bool {
     and is_tiny(@tiny, sketch, shape, @radii)
 }
 
-// The version is one piece, has no optional circles but the kept ones, and is drawn from the sketch
+// The version is one piece, has no features but the kept ones, and is drawn from the sketch
 // made as much thicker as the rules allow. The amounts are written out, so that `thickenings` is
 // held to them.
 spec fn is_tiny(version: Version, sketch: Sketch, shape: Shape, radii: [Int]) -> Bool {
@@ -137,7 +137,7 @@ pub spec fn Emblem.is_eased_least(self, shape: Shape) -> Bool {
   }
 }
 
-// The mark with this many of its optional circles removed.
+// The mark with this many of its features removed.
 pub fn Emblem.simplified(self, removed: Int) -> read Version { after(@full, @steps, removed) }
 
 // Whatever the sliders say, every arc takes its radius from a list no longer than the dial allows.
@@ -185,7 +185,7 @@ pub proof fn corners_are_the_animals(shape: Shape, removed: Int) {
 pub proof fn kept_features_stay(shape: Shape, feature: Text, stop: Stop, removed: Int) {
   spec emblem = Emblem.of(shape)
 
-  require shape.kept.has(feature), stop.peg.part == feature, emblem.full.sketch.holds(stop)
+  require shape.kept.has(feature), stop.peg.feature == feature, emblem.full.sketch.holds(stop)
   require 0 <= removed <= emblem.steps.size
 
   claim emblem.simplified(removed).sketch.holds(stop)
@@ -198,7 +198,7 @@ pub proof fn marks_have_their_features(shape: Shape, feature: Text, role: Role) 
   spec emblem = Emblem.of(shape)
   spec is_drop = shape.animal == :whale and feature is "Back drop" | "Front drop"
 
-  require role.part == feature, shape.animal.figure(emblem.pose, shape.plumpness).has(role)
+  require role.feature == feature, shape.animal.figure(emblem.pose, shape.plumpness).has(role)
 
   claim emblem.full.sketch.has(role)
   claim emblem.tiny.sketch.has(role) == (shape.kept.has(feature) and not is_drop)
@@ -221,7 +221,7 @@ pub proof fn keeping_leaves_the_full_mark(shape: Shape, other: Shape) {
 fn attempt(shape: Shape, pose: Pose, radii: [Int]) -> Emblem? {
   require not radii.has(0)
   claim if result is some(emblem) {
-    emblem.pose == pose and identical(emblem.radii, radii) and emblem.keeps_rules(shape)
+    emblem.pose == pose and identical(emblem.radii, radii) and emblem.obeys_rules(shape)
   }
 
   claim if result is some(emblem) { emblem.shows(shape.animal.figure(pose, shape.plumpness)) }
@@ -238,7 +238,7 @@ fn attempt(shape: Shape, pose: Pose, radii: [Int]) -> Emblem? {
   Emblem { pose, radii, full, steps, tiny: try tiny_version(shape, sketch, radii) }
 }
 
-// This has no optional circles but the kept ones, and is as much bolder as it can be without a
+// This has no features but the kept ones, and is as much bolder as it can be without a
 // pinch. A part that's one circle wide grows only if a larger radius is near on the list.
 fn tiny_version(shape: Shape, sketch: Sketch, radii: [Int]) -> Version? {
   require not radii.has(0)

@@ -35,19 +35,19 @@ test "counting pixels agrees that each step changes the silhouette least" {
     before = emblem.simplified(i)
     changed = differing_pixels(before.mark.outlines, step.left.mark.outlines)
     expect step.area.is_near(F64(changed), F64(10 + changed / 100))
-    for circle in before.sketch.optional_circles() {
-      if shape.kept.has(circle) { continue }
-      other_way = join(before.sketch.without(circle), emblem.radii) else panic("not joined")
+    for feature in before.sketch.features() {
+      if shape.kept.has(feature) { continue }
+      other_way = join(before.sketch.without(feature), emblem.radii) else panic("not joined")
       expect changed <= differing_pixels(before.mark.outlines, other_way)
     }
   }
 }
 
-test "the tiny mark is one piece, with no optional circles, and is bolder" {
+test "the tiny mark is one piece, with no features, and is bolder" {
   set_time_limit(5m)
   at_rest = Animal.all.map(animal => Shape { animal })
   emblem = Emblem.of(each(at_rest + extreme_shapes() + scattered_shapes(5)))
-  expect emblem.tiny.mark.outlines.size == 1 and emblem.tiny.sketch.optional_circles().is_empty()
+  expect emblem.tiny.mark.outlines.size == 1 and emblem.tiny.sketch.features().is_empty()
   expect area(emblem.tiny.mark.outlines) > area(emblem.simplified(7).mark.outlines)
 }
 
@@ -122,7 +122,7 @@ test "a hare loses its eye before a head circle that changes two square units mo
   // of a unit apart give 454.5 for the head.
   faces_right = each(false, true)
   hare = Shape { animal: :hare, pose: [19, 8, -6], plumpness: 20, most_radii: 5, faces_right }
-  expect Emblem.of(hare).steps[..2].map(step => step.circle) == ["Eye", "Head"]
+  expect Emblem.of(hare).steps[..2].map(step => step.feature) == ["Eye", "Head"]
 }
 
 // Every choice for each animal at rest, and one choice for each of many settings.
@@ -136,21 +136,21 @@ test "keeping changes neither the pose, the full mark nor the radii, and leaves 
   shape = each(keeping_shapes())
   (emblem, plain) = (Emblem.of(shape), Emblem.of(Shape { ..shape, kept: [] }))
   expect emblem.pose == shape.pose and emblem.radii == plain.radii and emblem.full == plain.full
-  expect (emblem.steps.map(step => step.circle) + shape.kept).sorted() == shape.animal.features()
+  expect (emblem.steps.map(step => step.feature) + shape.kept).sorted() == shape.animal.features()
   for step in emblem.steps {
     expect kept_stops(step.left, shape) == kept_stops(plain.full, shape)
   }
 }
 
 fn kept_stops(version: Version, shape: Shape) -> List<Stop> {
-  version.sketch.stops().filter(stop => stop.peg.part is some(name) and shape.kept.has(name))
+  version.sketch.stops().filter(stop => stop.peg.feature is some(name) and shape.kept.has(name))
 }
 
 test "keeping a lean flamingo's cheek brings its chin before its tail feather" {
   lean = Shape { plumpness: -20 }
-  usual = Emblem.of(lean).steps.map(step => step.circle)
+  usual = Emblem.of(lean).steps.map(step => step.feature)
   expect usual.filter(name => name is "Chin" | "Tail feather") == ["Tail feather", "Chin"]
-  expect Emblem.of(Shape { ..lean, kept: ["Cheek", "Eye"] }).steps.map(step => step.circle)
+  expect Emblem.of(Shape { ..lean, kept: ["Cheek", "Eye"] }).steps.map(step => step.feature)
     == ["Hind toe", "Chin", "Tail feather", "Wing", "Raised knee"]
 }
 
@@ -159,8 +159,7 @@ test "the tiny mark is one piece with the kept features, and covers more than th
   shape = each(keeping_shapes())
   emblem = Emblem.of(shape)
   (tiny, simplest) = (emblem.tiny, emblem.simplified(emblem.steps.size))
-  expect tiny.sketch.optional_circles().sorted()
-    == shape.kept.filter(name => not name.ends_with(" drop"))
+  expect tiny.sketch.features().sorted() == shape.kept.filter(name => not name.ends_with(" drop"))
   expect narrowest_gap(tiny.mark.outlines) >= 6.0
   for hole in tiny.mark.outlines[1..] {
     expect is_inside(tiny.mark.outlines[0], hole[0].point(0.0))

@@ -4,13 +4,13 @@ import ../geometry/vector { Vector }
 
 // One stop on the way round an outline. Pegs that share a name are the same circle, which the
 // outline touches twice. `bend` is how far the outline turns between this peg and the next, and
-// `part` names the optional circle that the peg disappears with. If the outline is thickened at
-// all, it's by at least `least_thickening` here.
+// `feature` names the feature that the peg disappears with. If the outline is thickened at all,
+// it's by at least `least_thickening` here.
 pub data Peg {
   name: Text,
   circle: Circle,
   bend: F64,
-  part: Text? = none,
+  feature: Text? = none,
   least_thickening: F64 = 0.0,
 }
 
@@ -18,22 +18,23 @@ pub fn Peg.is_point(self) -> Bool { @circle.radius == 0.0 }
 pub fn Peg.is_hollow(self) -> Bool { @circle.radius < 0.0 }
 
 // What a peg is to its animal, which stays the same however it's moved or resized.
-pub data Role { name: Text, part: Text?, is_point: Bool }
+pub data Role { name: Text, feature: Text?, is_point: Bool }
 
 pub spec fn Peg.role(self) -> Role {
-  Role { name: @name, part: @part, is_point: @circle.radius == 0.0 }
+  Role { name: @name, feature: @feature, is_point: @circle.radius == 0.0 }
 }
 
 // The peg isn't optional, or is part of a feature that's kept.
 pub spec fn Role.stays(self, kept: [Text]) -> Bool {
-  if @part is some(name) { kept.has(name) } else { true }
+  if @feature is some(name) { kept.has(name) } else { true }
 }
 
-// Lets simplifying remove this circle.
+// Lets simplifying remove this circle. With the pegs that only shape it, it makes a *feature*,
+// which has the circle's name.
 pub fn Peg.optional(self) -> Peg { @part_of(@name) }
 
-// Ties a point or a hollow to the optional circle that it shapes, as a toe is tied to its knee.
-pub fn Peg.part_of(self, circle: Str) -> Peg { Peg { ..self, part: circle } }
+// Ties a point or a hollow to the feature that it shapes, as a toe is tied to its knee.
+pub fn Peg.part_of(self, feature: Str) -> Peg { Peg { ..self, feature } }
 
 // The pegs of each outline, in clockwise order. The body's outline comes first.
 pub data Figure { rings: List<List<Peg>> }

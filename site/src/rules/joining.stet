@@ -2,7 +2,7 @@
 //
 // The bridges can't be chosen one at a time. If the pen left a circle just before the place where
 // it arrived, it would have to go all the way round, and draw a loop. So this finds the best whole
-// route, by keeping the best way to reach each possible bridge.
+// route, by remembering the best way to reach each possible bridge.
 import math { pi, tau }
 import ../geometry/arc { Arc }
 import ../geometry/circle { Bridge, Circle, bridge }

@@ -1,4 +1,4 @@
-// The rules that every emblem keeps. Other code proposes outlines, and this file decides.
+// The rules that every emblem obeys. Other code proposes outlines, and this file decides.
 import ../geometry/arc { Arc }
 import ../geometry/vector { Vector }
 import ./pinches { is_pinched }
@@ -46,7 +46,7 @@ pub fn Mark.of(outlines: List<List<Arc>>, corners: List<Corner>, most_radii: Int
   Mark { outlines, corners, radii }
 }
 
-// These are all of the rules, so nothing that keeps them may be refused.
+// These are all of the rules, so nothing that obeys them may be refused.
 pub spec fn are_allowed(outlines: [List<Arc>], corners: [Corner], most_radii: Int) -> Bool {
   distinct_radii(outlines).size <= most_radii
     and not is_tangled(outlines, corners)

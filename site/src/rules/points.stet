@@ -30,7 +30,7 @@ pub spec fn are_named_by(corners: [Corner], figure: Figure) -> Bool {
 
   none_lost = every ring in figure.rings {
     every peg in ring {
-      if peg.circle.radius == 0.0 and peg.part is none { has_name(corners, peg.name) }
+      if peg.circle.radius == 0.0 and peg.feature is none { has_name(corners, peg.name) }
     }
   }
 
@@ -42,7 +42,7 @@ spec fn has_name(corners: [Corner], name: Str) -> Bool {
 }
 
 pub proof fn points_are_named(corners: [Corner], sketch: Sketch, figure: Figure) {
-  require are_points_of(corners, sketch), sketch.keeps_to(figure)
+  require are_points_of(corners, sketch), sketch.takes_pegs_from(figure)
   claim are_named_by(corners, figure)
 
   prove every ring in sketch.rings {
@@ -57,7 +57,7 @@ pub proof fn points_are_named(corners: [Corner], sketch: Sketch, figure: Figure)
 
   prove every ring in figure.rings {
     every peg in ring {
-      figure.has(peg.role()) and if peg.part is none { sketch.has(peg.role()) }
+      figure.has(peg.role()) and if peg.feature is none { sketch.has(peg.role()) }
     }
   }
 }

@@ -9,7 +9,7 @@ const long_radius = 900
 const flat_from = 600.0
 
 // A radius that the sketch would like, and how much it matters. The eye compares sizes by their
-// ratio, so the radius is kept as a logarithm.
+// ratio, so the radius is stored as a logarithm.
 data Wish { size: F64, weight: F64 }
 
 // Wishes that share one radius.

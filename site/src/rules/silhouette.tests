@@ -69,9 +69,9 @@ test "every change that simplifying weighs is the same however the paper is turn
   emblem = Emblem.of(each(scattered_shapes(1)))
   for removed in 0..emblem.steps.size {
     version = emblem.simplified(removed)
-    for i, circle in version.sketch.optional_circles() {
+    for i, feature in version.sketch.features() {
       before = version.mark.outlines
-      after = join(version.sketch.without(circle), emblem.radii) else panic("not joined")
+      after = join(version.sketch.without(feature), emblem.radii) else panic("not joined")
       turned_change = changed_area(turned(before, F64(i + 1)), turned(after, F64(i + 1)))
       expect changed_area(before, after).is_near(turned_change, rounding)
     }

@@ -1,4 +1,4 @@
-// Removes the optional circles one by one, always taking the one that will be missed least.
+// Removes the features one by one, always taking the one that will be missed least.
 import ./figure { Figure, Role }
 import ./joining { join }
 import ./points { are_named_by, are_points_of, corners, points_are_named }
@@ -9,8 +9,8 @@ import ./sketch { Sketch, Stop }
 // A mark, with the snapped circles that it was drawn from.
 pub data Version { sketch: Sketch, mark: Mark }
 
-// The removal of a circle, the area of the silhouette that it changed, and what was left.
-pub data Step { circle: Text, area: Area, left: Version }
+// The removal of a feature, the area of the silhouette that it changed, and what was left.
+pub data Step { feature: Text, area: Area, left: Version }
 
 pub fn Version.of(sketch: Sketch, radii: [Int]) -> Version? {
   claim (result is not none) == can_be_drawn(sketch, radii)
@@ -21,7 +21,7 @@ pub fn Version.of(sketch: Sketch, radii: [Int]) -> Version? {
   Version { sketch, mark }
 }
 
-// The sketch can be joined in outlines that keep the rules, with radii from the list.
+// The sketch can be joined in outlines that obey the rules, with radii from the list.
 pub spec fn can_be_drawn(sketch: Sketch, radii: [Int]) -> Bool {
   join(sketch, radii) is some(outlines)
     and are_allowed(outlines, corners(sketch), radii.size)
@@ -30,7 +30,7 @@ pub spec fn can_be_drawn(sketch: Sketch, radii: [Int]) -> Bool {
     }
 }
 
-pub spec fn Version.keeps_to(self, radii: [Int]) -> Bool {
+pub spec fn Version.takes_radii_from(self, radii: [Int]) -> Bool {
   @mark.radii.size <= radii.size and every outline in @mark.outlines {
     every arc in outline { radii.has(arc.radius) }
   }
@@ -40,13 +40,13 @@ pub spec fn Version.is_drawn_from(self, sketch: Sketch, radii: [Int]) -> Bool {
   identical(@sketch, sketch)
     and identical(join(sketch, radii), some(@mark.outlines))
     and are_points_of(@mark.corners, sketch)
-    and @keeps_to(radii)
+    and @takes_radii_from(radii)
 }
 
-// The step removes an optional circle that isn't kept, and no other such would have changed less.
+// The step removes a feature that isn't kept, and no other such would have changed less.
 pub spec fn is_gentlest(before: Version, step: Step, radii: [Int], kept: [Text]) -> Bool {
-  before.sketch.removable(kept).has(step.circle)
-    and step.left.is_drawn_from(before.sketch.without(step.circle), radii)
+  before.sketch.removable(kept).has(step.feature)
+    and step.left.is_drawn_from(before.sketch.without(step.feature), radii)
     and step.area == changed_area(before.mark.outlines, step.left.mark.outlines)
     and every other in before.sketch.removable(kept) {
       join(before.sketch.without(other), radii) is some(outlines)
@@ -54,8 +54,8 @@ pub spec fn is_gentlest(before: Version, step: Step, radii: [Int], kept: [Text])
     }
 }
 
-// Every step from the full version to one with no optional circles but the kept ones. Gives none if
-// some circle can't be removed cleanly, since skipping it would break the order.
+// Every step from the full version to one with no features but the kept ones. Gives none if some
+// feature can't be removed cleanly, since skipping it would break the order.
 pub fn simplify(full: Version, radii: [Int], kept: [Text]) -> List<Step>? {
   claim if result is some(steps) { are_gentlest(full, steps, radii, kept) }
   claim if result is some(steps) {
@@ -76,7 +76,7 @@ pub spec fn are_gentlest(full: Version, steps: [Step], radii: [Int], kept: [Text
 }
 
 pub spec fn Version.shows(self, figure: Figure) -> Bool {
-  @sketch.keeps_to(figure) and are_points_of(@mark.corners, @sketch)
+  @sketch.takes_pegs_from(figure) and are_points_of(@mark.corners, @sketch)
 }
 
 // However many steps are taken, no peg is added, and only optional ones are lost.
@@ -131,7 +131,7 @@ fn gentlest_step(before: Version, radii: [Int], kept: [Text]) -> Step? {
     trials.push((name, changed_area(before.mark.outlines, outlines)))
   }
 
-  (circle, area) = try trials.min_by(trial => trial.1)
+  (feature, area) = try trials.min_by(trial => trial.1)
 
   // The proof is much quicker if it settles the choice before it looks at the new version.
   prove every j in 0..names.size { area <= trials[j].1 }
@@ -140,5 +140,5 @@ fn gentlest_step(before: Version, radii: [Int], kept: [Text]) -> Step? {
       and area <= changed_area(before.mark.outlines, outlines)
   }
 
-  Step { circle, area, left: try Version.of(before.sketch.without(circle), radii) }
+  Step { feature, area, left: try Version.of(before.sketch.without(feature), radii) }
 }

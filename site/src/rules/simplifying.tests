@@ -17,7 +17,7 @@ test "the smallest change goes first, whether it's a hole or an island" {
     [bone.circle("Island", 300, 0, 40, 0).optional()],
   ]
   steps = steps_for(Sketch.of(Figure { rings }) else panic("no sketch"), [5, 20, 40, 60, 200])
-  expect steps.map(step => step.circle) == ["Small hole", "Island", "Large hole"]
+  expect steps.map(step => step.feature) == ["Small hole", "Island", "Large hole"]
   expect steps.map(step => step.area.round()) == [1257.0, 5027.0, 11310.0]
 
   // The crumb is the smallest of all, but it isn't optional.
@@ -30,13 +30,13 @@ test "circles of one size go in the order of what they do to the silhouette" {
   other_way = join(pip.left.sketch.without("Lower waist"), radii) else panic("not joined")
   changed = differing_pixels(pip.left.mark.outlines, first.left.mark.outlines)
 
-  expect (pip.circle, first.circle) == ("Pip", "Upper waist")
+  expect (pip.feature, first.feature) == ("Pip", "Upper waist")
   expect changed < differing_pixels(pip.left.mark.outlines, other_way)
   expect first.area.is_near(F64(changed), 10.0)
 }
 
 test "a kept circle is passed over, though it would change the least" {
   steps = steps_for(pear(), [10, 60, 100, 400, 900], kept: ["Pip", "Upper waist"])
-  expect steps.map(step => step.circle) == ["Lower waist"]
-  expect steps[0].left.sketch.optional_circles() == ["Upper waist", "Pip"]
+  expect steps.map(step => step.feature) == ["Lower waist"]
+  expect steps[0].left.sketch.features() == ["Upper waist", "Pip"]
 }

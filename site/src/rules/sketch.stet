@@ -8,7 +8,7 @@ import ./figure { Figure, Peg, Role }
 // The animals are drawn on a square about this wide.
 const width = 1000.0
 
-// Neighbors are kept this far from the distance at which no arc could join them.
+// Neighbors stay this far from the distance at which no arc could join them.
 const clearance = 1.5
 
 // A pose can make a sketch double back on a circle, by up to this many radians.
@@ -41,9 +41,9 @@ pub spec fn Sketch.holds(self, stop: Stop) -> Bool {
 }
 
 // Every peg is one of the figure's, and only optional ones are missing.
-pub spec fn Sketch.keeps_to(self, figure: Figure) -> Bool {
+pub spec fn Sketch.takes_pegs_from(self, figure: Figure) -> Bool {
   every role: Role {
-    if @has(role) { figure.has(role) } else { role.part is not none or not figure.has(role) }
+    if @has(role) { figure.has(role) } else { role.feature is not none or not figure.has(role) }
   }
 }
 
@@ -104,19 +104,19 @@ pub fn make_room(edit ring: List<Stop>) {
   }
 }
 
-// The names of the circles that simplifying may remove, unless they're kept.
-pub fn Sketch.optional_circles(self) -> List<Text> {
+// The names of the features that it still has.
+pub fn Sketch.features(self) -> List<Text> {
   claim every stop in @stops() {
-    if stop.peg.part is some(name) { result.has(name) }
+    if stop.peg.feature is some(name) { result.has(name) }
   }
 
   claim every name in result {
-    any stop in @stops() { stop.peg.part == name }
+    any stop in @stops() { stop.peg.feature == name }
   }
 
   var names = List<Text>()
   for stop in @stops() {
-    if stop.peg.part is some(name) and not names.has(name) { names.push(name) }
+    if stop.peg.feature is some(name) and not names.has(name) { names.push(name) }
   }
 
   names
@@ -124,38 +124,39 @@ pub fn Sketch.optional_circles(self) -> List<Text> {
 
 pub fn Sketch.removable(self, kept: [Text]) -> List<Text> {
   claim every name: Text {
-    result.has(name) == (@optional_circles().has(name) and not kept.has(name))
+    result.has(name) == (@features().has(name) and not kept.has(name))
   }
 
-  @optional_circles().filter(name => not kept.has(name))
+  @features().filter(name => not kept.has(name))
 }
 
-// Leaves out an optional circle, and the points and hollows that are part of it.
-pub fn Sketch.without(self, circle: Str) -> Sketch {
+// Leaves out every peg of a feature.
+pub fn Sketch.without(self, feature: Str) -> Sketch {
   claim every ring in result.rings {
-    every stop in ring { stop.peg.part != circle }
+    every stop in ring { stop.peg.feature != feature }
   }
 
-  // Nothing else is lost or moved, so a flamingo keeps its beak however simple it gets.
+  // Nothing else is lost or moved, so a flamingo has its beak however simple it gets.
   claim every ring in @rings {
     every stop in ring {
-      stop.peg.part == circle or any left in result.rings {
-        any kept in left { identical(kept, stop) }
+      stop.peg.feature == feature or any left in result.rings {
+        any other in left { identical(other, stop) }
       }
     }
   }
 
-  claim every role: Role { result.has(role) == (@has(role) and role.part != circle) }
+  claim every role: Role { result.has(role) == (@has(role) and role.feature != feature) }
 
-  rings = @rings.map(ring => ring.filter(stop => stop.peg.part != circle))
+  rings = @rings.map(ring => ring.filter(stop => stop.peg.feature != feature))
   Sketch { rings: rings.filter(ring => not ring.is_empty()) }
 }
 
-// Leaves out every optional circle that isn't kept.
+// Leaves out every feature that isn't kept.
 pub fn Sketch.bare(self, kept: [Text]) -> Sketch {
   claim every role: Role { result.has(role) == (@has(role) and role.stays(kept)) }
 
-  rings = @rings.map(ring => ring.filter(stop => stop.peg.part is not some(name) or kept.has(name)))
+  rings =
+    @rings.map(ring => ring.filter(stop => stop.peg.feature is not some(name) or kept.has(name)))
   Sketch { rings: rings.filter(ring => not ring.is_empty()) }
 }
 

@@ -19,7 +19,7 @@ button[aria-pressed="true"] { border-color: var(--ink); background: white; }
 
 svg { width: 84%; height: auto; margin-bottom: 0.3rem; }
 small { color: var(--muted-foreground); }
-.kept { fill: #c6bfb3; }
+.silhouette { fill: #c6bfb3; }
 .changed { fill: var(--ink); }
 
 @media (width <= 40rem) {

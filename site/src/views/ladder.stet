@@ -5,12 +5,12 @@ import ../rules/silhouette { area }
 import ../studio
 
 pub view Ladder() {
-  live whole = area(studio.drawn.full.mark.outlines)
+  live whole = area(studio.emblem.full.mark.outlines)
   live paths = List.filled_by(
-    studio.drawn.steps.size + 1,
-    removed => outlines_path(studio.drawn.simplified(removed).mark.outlines),
+    studio.emblem.steps.size + 1,
+    removed => outlines_path(studio.emblem.simplified(removed).mark.outlines),
   )
-  live frame = Frame.around(studio.drawn.full.mark.arcs(), 0.03)
+  live frame = Frame.around(studio.emblem.full.mark.arcs(), 0.03)
 
   <section aria-labelledby="ladder-title">
     <hgroup>
@@ -27,12 +27,12 @@ pub view Ladder() {
           on.click={studio.change(it => it.simplicity = removed)}
         >
           <svg viewBox={@frame.view_box()} fill-rule="evenodd" aria-hidden="true">
-            <path class="kept" d={path}/>
+            <path class="silhouette" d={path}/>
             // Two shapes in one even-odd path leave ink just where they differ.
             if removed > 0 { <path class="changed" d={@paths[removed - 1] + path}/> }
           </svg>
-          if studio.drawn.steps.get(removed - 1) is some(step) {
-            <span>"− {step.circle}"</span>
+          if studio.emblem.steps.get(removed - 1) is some(step) {
+            <span>"− {step.feature}"</span>
             <small>"{(100.0 * step.area / @whole).to_fixed(1)}%"</small>
           } else {
             <span>"Every circle"</span>

@@ -29,7 +29,7 @@ test "pressing a step makes it the mark, and moves the slider" {
   tab.click(css(".ladder span", text: "− Eye"))
   expect tab.value("Simplicity") == "1"
   expect read_outlines(shown_path(tab)).size == 2
-  expect tab.attribute(css(".ladder [aria-pressed=true] .kept"), "d") == shown_path(tab)
+  expect tab.attribute(css(".ladder [aria-pressed=true] .silhouette"), "d") == shown_path(tab)
 }
 
 test "a step colors the difference between its mark and the one just before" {

@@ -21,7 +21,7 @@ pub view Stage() {
 view MarkPanel() {
   <figure class="solid">
     <figcaption>"The mark"</figcaption>
-    <ChosenMark design={studio.chosen} emblem={studio.drawn} frame={studio.stage}/>
+    <ChosenMark design={studio.chosen} emblem={studio.emblem} frame={studio.frame}/>
     <Spotlight/>
     <p class="left-out" role="status">{studio.chosen.tiny_notice() else ""}</p>
     <TinySizes/>
@@ -35,10 +35,10 @@ view Spotlight() {
 
   if not studio.shape.animal.features().has(feature) { return }
 
-  ring = ring_round(feature, studio.drawn.full.sketch)
+  ring = ring_round(feature, studio.emblem.full.sketch)
   (x, y, radius) = (ring.center.x.round(), ring.center.y.round(), ring.radius.round())
 
-  <svg class="spotlight" viewBox={studio.stage.view_box()} aria-hidden="true">
+  <svg class="spotlight" viewBox={studio.frame.view_box()} aria-hidden="true">
     <circle class="halo" cx={x} cy={y} r={radius}/>
     <circle cx={x} cy={y} r={radius}/>
   </svg>
@@ -60,7 +60,7 @@ view ChosenMark(design: Design, emblem: Emblem, frame: Frame) {
 }
 
 view TinySizes() {
-  live tiny = studio.drawn.tiny.mark
+  live tiny = studio.emblem.tiny.mark
 
   <div class="strip sizes">
     <span>"For tiny sizes"</span>
@@ -106,11 +106,11 @@ view ConstructionPanel() {
   <figure class="drawing">
     <figcaption>"Its construction"</figcaption>
     <div id="construction">
-      <svg viewBox={studio.stage.view_box()} role="img" aria-label="The circles behind the mark">
+      <svg viewBox={studio.frame.view_box()} role="img" aria-label="The circles behind the mark">
         <g class="backdrop" class.dimmed={demonstrate.running}>
           <Construction
             version={studio.version}
-            listed={studio.drawn.radii}
+            listed={studio.emblem.radii}
             paper={:night}
             singled_out={@singled_out}
           />
@@ -136,7 +136,7 @@ view ConstructionPanel() {
 view RadiusButtons(singled_out: Int?, on.choose: Int?) {
   <div class="strip radii" role="group" aria-label="Single out a radius">
     <span>"Radii"</span>
-    for family in families(studio.version, studio.drawn.radii) {
+    for family in families(studio.version, studio.emblem.radii) {
       is_pressed = singled_out == family.radius
       <button
         class="plain"

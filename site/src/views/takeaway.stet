@@ -24,7 +24,7 @@ pub view Takeaway() {
     </hgroup>
     <div class="offers">
       <MarkOffer piece={:mark} mark={studio.version.mark} pixels={2048}/>
-      <MarkOffer piece={:tiny} mark={studio.drawn.tiny.mark} pixels={64}/>
+      <MarkOffer piece={:tiny} mark={studio.emblem.tiny.mark} pixels={64}/>
       <BadgeOffer/>
     </div>
     <SheetOffer/>
@@ -78,7 +78,7 @@ view SheetOffer() {
   <article>
     <div class="sheet" id={Piece.sheet.id}>
       <Zoomable label="A closer look at the sheet">
-        <Sheet design={studio.chosen} emblem={studio.drawn}/>
+        <Sheet design={studio.chosen} emblem={studio.emblem}/>
       </Zoomable>
     </div>
     <Caption piece={:sheet}>
