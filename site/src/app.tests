@@ -1,7 +1,7 @@
 import test_tabs { css, open_tab, role, wait }
 import ./drawings/reading { radii_in, read_outlines }
-import ./rules/emblem { Shape }
 import ./page_helpers { path_for, shown_path }
+import ./rules/shape { Shape }
 
 with test_tabs
 

@@ -1,8 +1,10 @@
 // Everything that a person chooses.
 import unicode
 import ./rules/ball { ball_for, with_ball }
-import ./rules/emblem { Emblem, Shape, dial_is_obeyed, keeping_leaves_the_full_mark }
+import ./rules/emblem { Emblem, dial_is_obeyed, keeping_leaves_the_full_mark }
+import ./rules/shape { Shape }
 import ./rules/simplifying { Version }
+import ./rules/tiny { left_out_of_tiny }
 
 // A longer name would be too small to read on a badge.
 pub const longest_name = 40
@@ -124,7 +126,7 @@ pub fn Design.keep_only(edit self, take wanted: List<Text>) {
 
 // What to say wherever the tiny mark is shown, if it lacks a kept feature.
 pub fn Design.tiny_notice(self) -> Text? {
-  left_out = @shape.left_out_of_tiny()
+  left_out = left_out_of_tiny(@shape)
   if left_out.is_empty() { none } else { "The tiny mark leaves out {left_out.join(" and ")}." }
 }
 

@@ -3,9 +3,10 @@ import test_tabs { open_tab, becomes_true }
 import ./design { Design }
 import ./drawings/picture { Picture, read_png }
 import ./geometry/vector { Vector }
-import ./rules/emblem { Emblem, Shape }
-import ./rules/pixels { Stencil, differing_pixels }
 import ./page_helpers { shown_path, tiny_path }
+import ./rules/emblem { Emblem }
+import ./rules/pixels { Stencil, differing_pixels }
+import ./rules/shape { Shape }
 
 with test_tabs
 

@@ -1,7 +1,7 @@
 // The address holds the whole design, so that it can be reloaded, bookmarked or sent to the club.
 import ./animals/animal { Animal, Setting }
 import ./design { Design, Ink, Simplicity, longest_name }
-import ./rules/emblem { RadiusLimit, Shape }
+import ./rules/shape { RadiusLimit, Shape }
 
 pub fn link_to(design: Design) -> Href {
   (shape, pose) = (design.shape, design.shape.pose)

@@ -1,7 +1,8 @@
 // Helpers for the page tests.
 import test_tabs { BrowserTab, css, open_blank_tab }
 import ./drawings/paths { outlines_path }
-import ./rules/emblem { Emblem, Shape }
+import ./rules/emblem { Emblem }
+import ./rules/shape { Shape }
 
 pub fn shown_path(tab: BrowserTab) -> Text {
   tab.attribute(css("#mark path"), "d") else panic("there's no mark")

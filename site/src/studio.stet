@@ -5,7 +5,8 @@ import ./animals/animal { Animal, Pose, Setting, farthest }
 import ./design { Design, Slider, sliders }
 import ./drawings/frame { Frame }
 import ./link { link_to, read_link }
-import ./rules/emblem { Emblem, Shape }
+import ./rules/emblem { Emblem }
+import ./rules/shape { Shape }
 
 pub var chosen = design_in_address()
 

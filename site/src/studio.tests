@@ -1,9 +1,9 @@
 // What counts as one step for Undo and Redo.
 import test_tabs { BrowserTab, css, open_tab }
-import ./rules/emblem { Shape }
 import ./page_helpers {
   add_to_name, open_phone, path_for, shown_path, track, track_x, track_y, use_slider,
 }
+import ./rules/shape { Shape }
 
 with test_tabs
 

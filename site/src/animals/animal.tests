@@ -3,8 +3,9 @@
 import crc
 import ../drawings/paths { outlines_path }
 import ../rules/dots { narrowest_gap }
-import ../rules/emblem { Emblem, Shape }
+import ../rules/emblem { Emblem }
 import ../rules/pixels { is_inside }
+import ../rules/shape { Shape }
 import ../rules/shapes { extreme_shapes, keeping_some, scattered_shapes }
 
 test "a pose is drawn as asked, with no pinch, and with its eye and other holes inside it" {

@@ -1,12 +1,13 @@
 import test_tabs { css, open_tab }
 import ../drawings/paths { outlines_path }
 import ../drawings/reading { corners_in, radii_in, read_outlines }
-import ../rules/emblem { Emblem, Shape, loosest_limit, tightest_limit }
+import ../page_helpers { shown_path, tiny_path }
+import ../rules/emblem { Emblem }
 import ../rules/joining { join }
+import ../rules/shape { Shape, loosest_limit, tightest_limit }
 import ../rules/shapes { every_choice, extreme_shapes, keeping_some, scattered_shapes }
 import ../rules/sketch { Sketch }
 import ../rules/snapping { snap }
-import ../page_helpers { shown_path, tiny_path }
 import ./animal { Animal, farthest }
 import ./leg { shin_and_foot, standing_leg }
 

@@ -1,7 +1,7 @@
 // Measures the flamingo's standing leg in a mark's SVG path, along level lines.
 import ../drawings/reading { read_outlines }
 import ../geometry/vector { Vector }
-import ../rules/emblem { Shape }
+import ../rules/shape { Shape }
 
 // When the bird faces left, a plumb line here runs down the inside of its standing leg.
 const plumb_line = 531.0

@@ -1,6 +1,7 @@
 import test_tabs { open_tab }
-import ../rules/emblem { Emblem, Shape }
 import ../page_helpers { shown_path }
+import ../rules/emblem { Emblem }
+import ../rules/shape { Shape }
 
 test "the mark stays clear of the badge's inner ring" (shape: Shape) {
   mark = Emblem.of(shape).full.mark

@@ -3,9 +3,9 @@ import test_tabs { css, open_tab }
 import ../design { Design }
 import ../geometry/vector { Vector }
 import ../link { link_to }
-import ../rules/emblem { Emblem, Shape }
-import ../rules/shapes { extreme_shapes, keeping_some, scattered_shapes }
 import ../page_helpers { shown_path }
+import ../rules/emblem { Emblem }
+import ../rules/shapes { extreme_shapes, keeping_some, scattered_shapes }
 import ./badge { Badge }
 import ./paths { outlines_path }
 import ./reading { numbers_in, read_outlines }

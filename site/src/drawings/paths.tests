@@ -1,4 +1,5 @@
-import ../rules/emblem { Emblem, Shape }
+import ../rules/emblem { Emblem }
+import ../rules/shape { Shape }
 import ./reading { corners_in, radii_in }
 
 test "an arc is written with its radius and its direction" {

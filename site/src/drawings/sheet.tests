@@ -1,8 +1,8 @@
 import test_tabs { BrowserTab, css, open_tab }
 import ../animals/animal { Animal }
 import ../link { link_to }
-import ../rules/emblem { Shape }
 import ../page_helpers { shown_path }
+import ../rules/shape { Shape }
 
 with test_tabs
 

@@ -1,5 +1,5 @@
 import ../animals/animal { Animal, farthest }
-import ./emblem { Shape, loosest_limit, tightest_limit }
+import ./shape { Shape, loosest_limit, tightest_limit }
 import ./shapes { every_choice, extreme_shapes, keeping_some, scattered_shapes }
 
 fn ball_of(shape: Shape) -> Arc { ball_for(Emblem.of(shape), shape.faces_right) }

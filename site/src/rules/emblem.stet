@@ -1,52 +1,15 @@
 // From the sliders to the finished marks.
-import ../animals/animal { Animal, Pose, Setting, farthest }
+import ../animals/animal { Pose, farthest }
 import ./figure { Figure, Role }
-import ./joining { join }
-import ./points { are_named_by, are_points_of, points_are_named }
+import ./points { are_named_by, points_are_named }
 import ./radii { choose_radii }
-import ./silhouette { is_one_piece }
+import ./shape { Shape, as_chosen }
 import ./simplifying {
-  Step, Version, after, are_gentlest, can_be_drawn, is_gentlest, simplify, steps_leave, steps_show,
+  Step, Version, after, are_gentlest, is_gentlest, simplify, steps_leave, steps_show,
 }
 import ./sketch { Sketch, Stop }
 import ./snapping { snap }
-
-// With fewer than four radii, an eye, a head, a body and a leg can't each have one.
-pub const tightest_limit = 4
-pub const loosest_limit = 9
-
-// How far the tiny mark's outline may be pushed outward, from the boldest down.
-const thickenings = [11.0, 8.0, 5.0, 2.0]
-
-pub type RadiusLimit = Int where tightest_limit <= it <= loosest_limit
-
-// `kept` names the features that simplifying has to leave.
-pub data Shape {
-  animal: Animal = :flamingo,
-  pose: Pose = [0, 0, 0],
-  plumpness: Setting = 0,
-  most_radii: RadiusLimit = 6,
-  faces_right: Bool = false,
-  kept: List<Text> = [],
-}
-
-// The tiny mark is one piece, so it can't have a kept feature that stands apart.
-pub fn Shape.left_out_of_tiny(self) -> List<Text> {
-  claim every name: Text {
-    result.has(name) == (@kept.has(name) and not @kept_in_tiny().has(name))
-  }
-
-  @kept.filter(name => @animal.stands_apart(name))
-}
-
-fn Shape.kept_in_tiny(self) -> List<Text> {
-  claim every name: Text {
-    result.has(name)
-      == (@kept.has(name) and not (@animal == :whale and name is "Back drop" | "Front drop"))
-  }
-
-  @kept.filter(name => not @animal.stands_apart(name))
-}
+import ./tiny { is_tiny, left_out_of_tiny, tiny_version }
 
 // A shape at every degree of simplicity. `pose` is the pose that was drawn.
 pub data Emblem { pose: Pose, radii: List<Int>, full: Version, steps: List<Step>, tiny: Version }
@@ -87,38 +50,6 @@ pub spec fn Emblem.obeys_rules(self, shape: Shape) -> Bool {
     and are_gentlest(@full, @steps, @radii, shape.kept)
     and after(@full, @steps, @steps.size).sketch.removable(shape.kept).is_empty()
     and is_tiny(@tiny, sketch, shape, @radii)
-}
-
-// The version is one piece, has no features but the kept ones, and is drawn from the sketch
-// made as much thicker as the rules allow. The amounts are written out, so that `thickenings` is
-// held to them.
-spec fn is_tiny(version: Version, sketch: Sketch, shape: Shape, radii: [Int]) -> Bool {
-  amounts = [2.0, 5.0, 8.0, 11.0]
-  has_just_the_kept = every role: Role {
-    version.sketch.has(role) == (sketch.has(role) and role.stays(shape.kept_in_tiny()))
-  }
-
-  is_one_piece(version.mark.outlines) and has_just_the_kept and any thickening in amounts {
-    version.is_drawn_from(thickened(sketch, shape, radii, thickening), radii)
-      and every bolder in amounts {
-        if bolder > thickening {
-          not could_be_tiny(thickened(sketch, shape, radii, bolder), radii)
-        }
-      }
-  }
-}
-
-spec fn thickened(sketch: Sketch, shape: Shape, radii: [Int], thickening: F64) -> Sketch {
-  as_chosen(snap(sketch, radii, thickening: thickening).bare(shape.kept_in_tiny()), shape)
-}
-
-spec fn could_be_tiny(sketch: Sketch, radii: [Int]) -> Bool {
-  can_be_drawn(sketch, radii) and join(sketch, radii) is some(outlines) and is_one_piece(outlines)
-}
-
-// The animals are written facing left.
-spec fn as_chosen(snapped: Sketch, shape: Shape) -> Sketch {
-  if shape.faces_right { snapped.mirrored() } else { snapped }
 }
 
 // Every mark has the animal's pegs, less some optional ones, and has its corners on their points.
@@ -202,7 +133,7 @@ pub proof fn marks_have_their_features(shape: Shape, feature: Text, role: Role) 
 
   claim emblem.full.sketch.has(role)
   claim emblem.tiny.sketch.has(role) == (shape.kept.has(feature) and not is_drop)
-  claim shape.left_out_of_tiny().has(feature) == (shape.kept.has(feature) and is_drop)
+  claim left_out_of_tiny(shape).has(feature) == (shape.kept.has(feature) and is_drop)
 }
 
 // Keeping changes neither the list of radii nor the full mark of a pose.
@@ -236,32 +167,6 @@ fn attempt(shape: Shape, pose: Pose, radii: [Int]) -> Emblem? {
   }
 
   Emblem { pose, radii, full, steps, tiny: try tiny_version(shape, sketch, radii) }
-}
-
-// This has no features but the kept ones, and is as much bolder as it can be without a
-// pinch. A part that's one circle wide grows only if a larger radius is near on the list.
-fn tiny_version(shape: Shape, sketch: Sketch, radii: [Int]) -> Version? {
-  require not radii.has(0)
-  claim if result is some(version) { is_tiny(version, sketch, shape, radii) }
-  claim if result is some(version) { are_points_of(version.mark.corners, version.sketch) }
-
-  for i, thickening in thickenings {
-    invariant every j in 0..i {
-      not could_be_tiny(thickened(sketch, shape, radii, thickenings[j]), radii)
-    }
-
-    bare = snap(sketch, radii, thickening: thickening).bare(shape.kept_in_tiny())
-    version = Version.of(shape.orient(bare), radii) else continue
-    if is_one_piece(version.mark.outlines) { return version }
-  }
-
-  none
-}
-
-// Crowded circles are pushed apart in the order of their ring, so only a sketch that's been snapped
-// has an exact mirror image.
-fn Shape.orient(self, snapped: Sketch) -> Sketch {
-  if @faces_right { snapped.mirrored() } else { snapped }
 }
 
 fn eased(take pose: Pose, notches: Int) -> Pose {

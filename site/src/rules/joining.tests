@@ -1,5 +1,5 @@
-import ./points { corners }
 import ./mark { Mark }
+import ./points { corners }
 import ./samples { pear }
 import ./snapping { snap }
 

@@ -1,7 +1,7 @@
 // Settings to try the rules on. Generated ones alone would mostly be near rest.
 import random
 import ../animals/animal { Animal, Setting, farthest }
-import ./emblem { Shape, loosest_limit, tightest_limit }
+import ./shape { Shape, loosest_limit, tightest_limit }
 
 // Every animal and limit, with each slider at either end.
 pub fn extreme_shapes() -> List<Shape> {
@@ -38,6 +38,12 @@ pub fn every_choice(shape: Shape) -> List<Shape> {
 pub fn keeping_some(shapes: [Shape]) -> List<Shape> {
   var dice = random.new(2)
   shapes.map(shape => with_choice(shape, 1 + dice.below(127)))
+}
+
+// Every choice for each animal at rest, and one choice for each of many settings.
+pub fn keeping_shapes() -> List<Shape> {
+  Animal.all.flat_map(animal => every_choice(Shape { animal }))
+    + keeping_some(extreme_shapes() + scattered_shapes(2))
 }
 
 fn with_choice(shape: Shape, bits: Int) -> Shape {

@@ -1,8 +1,8 @@
 // Removes the features one by one, always taking the one that will be missed least.
 import ./figure { Figure, Role }
 import ./joining { join }
-import ./points { are_named_by, are_points_of, corners, points_are_named }
 import ./mark { Mark, are_allowed }
+import ./points { are_named_by, are_points_of, corners, points_are_named }
 import ./silhouette { Area, changed_area }
 import ./sketch { Sketch, Stop }
 

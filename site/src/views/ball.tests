@@ -2,10 +2,10 @@
 import test_tabs { BrowserTab, css, open_tab, role, wait }
 import ../drawings/reading { Stroke, radii_in, read_outlines }
 import ../geometry/vector { Vector }
-import ../rules/emblem { Shape }
 import ../page_helpers {
   expect_tiny_everywhere, path_for, shown_path, simplicity_reading, tiny_path,
 }
+import ../rules/shape { Shape }
 
 with test_tabs
 

@@ -3,7 +3,8 @@ import ../animals/animal { Animal, Setting, farthest }
 import ../design { Ink, Slider, longest_name }
 import ../drawings/frame { Frame }
 import ../drawings/solid { Solid }
-import ../rules/emblem { Emblem, Shape, loosest_limit, tightest_limit }
+import ../rules/emblem { Emblem }
+import ../rules/shape { Shape, loosest_limit, tightest_limit }
 import ../studio
 import ./keep { Keep }
 

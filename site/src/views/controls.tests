@@ -1,9 +1,9 @@
 // A finger on a slider may tap it, drag it, or scroll the page.
 import test_tabs { BrowserTab }
-import ../rules/emblem { Shape }
 import ../page_helpers {
   add_to_name, open_phone, path_for, scrolled, shown_path, track, track_x, track_y, use_slider,
 }
+import ../rules/shape { Shape }
 
 with test_tabs
 

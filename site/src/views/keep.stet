@@ -3,8 +3,9 @@ import icons { Icon }
 import ../drawings/frame { Frame }
 import ../drawings/paths { outlines_path }
 import ../drawings/spots { ring_round }
-import ../rules/emblem { Emblem, Shape }
+import ../rules/emblem { Emblem }
 import ../rules/joining { join }
+import ../rules/shape { Shape }
 import ../studio
 
 pub view Keep() {

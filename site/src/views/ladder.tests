@@ -1,8 +1,9 @@
 import test_tabs { css, open_tab }
 import ../drawings/reading { read_outlines }
-import ../rules/emblem { Emblem, Shape }
-import ../rules/pixels { differing_pixels }
 import ../page_helpers { shown_path, simplicity_reading, steps_shown }
+import ../rules/emblem { Emblem }
+import ../rules/pixels { differing_pixels }
+import ../rules/shape { Shape }
 
 with test_tabs
 

@@ -3,9 +3,9 @@ import ../drawings/paths { outlines_path }
 import ../drawings/reading { corners_in, numbers_in, radii_in, read_outlines }
 import ../geometry/vector { Vector }
 import ../link { link_to }
-import ../rules/emblem { Shape }
-import ../rules/shapes { extreme_shapes, scattered_shapes }
 import ../page_helpers { expect_tiny_everywhere, shown_path, tiny_path }
+import ../rules/shape { Shape }
+import ../rules/shapes { extreme_shapes, scattered_shapes }
 
 with test_tabs
 
