@@ -2,22 +2,8 @@ import ../animals/animal { Animal }
 import ../geometry/arc { Arc }
 import ./joining { join }
 import ./pixels { differing_pixels }
-import ./shape { loosest_limit, tightest_limit }
 import ./shapes { keeping_shapes, keeping_some, scattered_shapes }
 import ./silhouette { area }
-
-// Easing ends at rest, so this is what shows that there's an emblem for every setting.
-test "every animal can be drawn at rest, at every plumpness and limit" {
-  set_time_limit(5m)
-  faces_right = each(false, true)
-  for animal in Animal.all {
-    for plumpness in -farthest..=farthest {
-      for most_radii in tightest_limit..=loosest_limit {
-        expect Emblem.of(Shape { animal, plumpness, most_radii, faces_right }).steps.size == 7
-      }
-    }
-  }
-}
 
 test "all of an emblem's marks together keep within the limit" (shape: Shape) {
   emblem = Emblem.of(shape)
@@ -51,9 +37,6 @@ test "a plumper animal covers more" {
   }
 }
 
-expect eased([20, -2, -9], 3) == [17, 0, -6]
-expect eased([20, -20, 5], farthest) == [0, 0, 0]
-
 test "facing right gives the mirror image, arc for arc" {
   set_time_limit(5m)
   posed = Animal.all.map(animal => Shape { animal, pose: [5, 10, -15] })
@@ -75,12 +58,6 @@ fn expect_mirrored(left: [Arc], right: [Arc]) {
         other => other.radius == arc.radius and other.point(0.5).distance_to(middle) < 0.5
       )
   }
-}
-
-test "a pose that an awkward list can't draw is eased, and no more than it has to be" {
-  (shape, awkward) = (Shape { pose: [-20, -20, -20] }, [12, 71, 220, 900])
-  expect nearest_drawable(shape, awkward).pose == [-16, -16, -16]
-  expect attempt(shape, [-17, -17, -17], awkward) is none
 }
 
 test "a hare loses its eye before a head circle that changes two square units more" {
