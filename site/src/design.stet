@@ -1,7 +1,7 @@
 // Everything that a person chooses.
 import unicode
 import ./rules/ball { ball_for, with_ball }
-import ./rules/emblem { Emblem, dial_is_obeyed, keeping_leaves_the_full_mark }
+import ./rules/emblem { Emblem }
 import ./rules/shape { Shape }
 import ./rules/simplifying { Version }
 import ./rules/tiny { left_out_of_tiny }
@@ -70,38 +70,6 @@ pub fn Design.version(self, emblem: Emblem, removed: Int) -> Version {
   // Simplifying leaves an animal's foremost point alone, so the ball is always well clear.
   ball = ball_for(emblem, @shape.faces_right)
   with_ball(animal, ball, @shape.most_radii) else panic("the ball touches the animal")
-}
-
-// The ball never costs the club a compass setting that the dial doesn't allow.
-pub proof fn ball_obeys_the_dial(design: Design, removed: Int) {
-  spec emblem = Emblem.of(design.shape)
-
-  require 0 <= removed <= emblem.steps.size
-
-  claim emblem.radii.size <= design.shape.most_radii
-  claim if design.version(emblem, removed) returns version {
-    every outline in version.mark.outlines {
-      every arc in outline { emblem.radii.has(arc.radius) }
-    }
-  }
-
-  dial_is_obeyed(design.shape, removed)
-}
-
-// Neither Simplicity nor Keep moves the ball of a pose, or changes its size.
-pub proof fn ball_holds_still(design: Design, other: Design) {
-  require design.has_ball, other.has_ball
-  require identical(other.shape, Shape { ..design.shape, kept: other.shape.kept })
-
-  claim if Emblem.of(design.shape) returns emblem
-      and Emblem.of(other.shape) returns another
-      and emblem.pose == another.pose
-      and design.version(emblem, design.simplicity) returns one
-      and other.version(another, other.simplicity) returns two {
-    identical(one.mark.outlines.last(), two.mark.outlines.last())
-  }
-
-  keeping_leaves_the_full_mark(design.shape, other.shape)
 }
 
 // How far Simplicity goes, which is a step for each feature that isn't kept.

@@ -1,13 +1,15 @@
 // The ball, which is added to a finished mark, so that nothing about the animal depends on it.
 import math { pi, tau }
+import ../design { Design }
 import ../geometry/arc { Arc }
 import ../geometry/bounds { Bounds }
 import ../geometry/circle { Circle }
 import ../geometry/vector { Vector }
-import ./emblem { Emblem }
+import ./emblem { Emblem, dial_is_obeyed, keeping_leaves_the_full_mark }
 import ./figure { Peg }
 import ./mark { Mark, are_allowed }
 import ./radii { nearest }
+import ./shape { Shape }
 import ./simplifying { Version }
 import ./sketch { Sketch, Stop }
 
@@ -39,7 +41,45 @@ pub fn with_ball(animal: Version, ball: Arc, most_radii: Int) -> Version? {
   }
 
   mark = try Mark.of(animal.mark.outlines + [[ball]], animal.mark.corners, most_radii)
+  Version { sketch: Sketch { rings: animal.sketch.rings + [ring_for(ball)] }, mark }
+}
+
+// The construction and the sheet draw, count and list the circles of a version's sketch, so the
+// ball needs a ring there too. Like an eye's, it has one stop, where the pen goes right round.
+fn ring_for(ball: Arc) -> List<Stop> {
   circle = Circle { center: ball.center, radius: F64(ball.radius) }
-  stop = Stop { peg: Peg { name: "Ball", circle, bend: 0.0 }, arriving: 0.0, leaving: tau }
-  Version { sketch: Sketch { rings: animal.sketch.rings + [[stop]] }, mark }
+  [Stop { peg: Peg { name: "Ball", circle, bend: 0.0 }, arriving: 0.0, leaving: tau }]
+}
+
+// The ball never costs the club a compass setting that the dial doesn't allow. This and the
+// next proof are about a whole Design, so that they cover the very mark that the page shows.
+pub proof fn ball_obeys_the_dial(design: Design, removed: Int) {
+  spec emblem = Emblem.of(design.shape)
+
+  require 0 <= removed <= emblem.steps.size
+
+  claim emblem.radii.size <= design.shape.most_radii
+  claim if design.version(emblem, removed) returns version {
+    every outline in version.mark.outlines {
+      every arc in outline { emblem.radii.has(arc.radius) }
+    }
+  }
+
+  dial_is_obeyed(design.shape, removed)
+}
+
+// Neither Simplicity nor Keep moves the ball of a pose, or changes its size.
+pub proof fn ball_holds_still(design: Design, other: Design) {
+  require design.has_ball, other.has_ball
+  require identical(other.shape, Shape { ..design.shape, kept: other.shape.kept })
+
+  claim if Emblem.of(design.shape) returns emblem
+      and Emblem.of(other.shape) returns another
+      and emblem.pose == another.pose
+      and design.version(emblem, design.simplicity) returns one
+      and other.version(another, other.simplicity) returns two {
+    identical(one.mark.outlines.last(), two.mark.outlines.last())
+  }
+
+  keeping_leaves_the_full_mark(design.shape, other.shape)
 }
