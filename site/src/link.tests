@@ -1,10 +1,9 @@
-import test_tabs { BrowserTab, css, open_blank_tab, open_tab, wait }
-import ./animals/animal { Animal }
-import ./page_helpers { path_for, set_fragment, shown_path, simplicity_reading, steps_shown }
+import test_tabs { css, open_tab }
+import ./page_helpers { path_for, shown_path, simplicity_reading, steps_shown }
 
 with test_tabs
 
-const whale_link =
+pub const whale_link =
   "/?animal=whale&a=3&b=-4&c=5&plump=-6&simple=2&radii=8&facing=right&ink=sea&club=R%26D%20%231"
 
 test "a link opens its design, and Copy link gives the same link back" {
@@ -32,14 +31,6 @@ test "a link that's copied straight after a change has that change" {
     and (tab.copied() else "").contains("animal=hare")
 }
 
-test "the design outlasts a reload" {
-  tab = open_tab("/")
-  tab.click("Fox")
-  tab.type("Ears", "-11")
-  tab.reload()
-  expect shown_path(tab) == path_for(Shape { animal: :fox, pose: [0, -11, 0] })
-}
-
 test "a link can't bring in a name that's longer than the field allows" {
   expect open_tab("/?club={"%C3%A9".repeat(50)}").value("Name") == "é".repeat(40)
 }
@@ -47,70 +38,6 @@ test "a link can't bring in a name that's longer than the field allows" {
 test "a damaged link keeps what can be read" {
   tab = open_tab("/?animal=dodo&a=21&b=7&c=x&plump=99999999999999999999&simple=8&radii=3&ink=")
   expect shown_path(tab) == path_for(Shape { pose: [0, 7, 0] })
-}
-
-test "a name that's typed and then erased doesn't linger in the address" {
-  tab = open_tab("/")
-  tab.type("Name", "Waders")
-  expect tab.address().ends_with("club=Waders")
-  tab.type("Name", "")
-  expect tab.address().ends_with("club=")
-}
-
-test "a name that was typed without a pause outlasts a reload" {
-  tab = open_tab("/")
-  tab.focus("Name")
-  for letter in "waders".chars {
-    tab.press("{letter}")
-    wait(200ms)
-  }
-
-  tab.reload()
-  expect tab.value("Name") == "waders"
-}
-
-test "the address opens the very same design after each use of any control" {
-  set_time_limit(3m)
-  (tab, other) = (open_tab("/"), open_blank_tab(browser: "other"))
-  fields = [
-    ("Neck", "-20"), ("Head", "7"), ("Leg", "20"), ("Plumpness", "-3"), ("Simplicity", "7"),
-    ("Radii", "4"), ("Name", "Troop #9 & co."),
-  ]
-  for (field, text) in fields {
-    tab.type(field, text)
-    expect_same_design(tab, other)
-  }
-
-  for button in [
-    "Face right", "Ball", "Plum", "Hare", "Scut", "Eye", "Every circle", "Surprise me", "Reset",
-    "Undo", "Redo",
-  ] {
-    tab.click(button)
-    expect_same_design(tab, other)
-  }
-}
-
-// Opens the tab's address in the other one, with no wait.
-fn expect_same_design(tab: BrowserTab, other: BrowserTab) {
-  other.visit(tab.address())
-  expect design_shown(other) == design_shown(tab)
-}
-
-fn design_shown(tab: BrowserTab) -> (List<Text>, Text, Text?, Text) {
-  (
-    tab.texts(css(".reading")),
-    tab.value("Name"),
-    tab.attribute(css("#mark path"), "fill"),
-    shown_path(tab),
-  )
-}
-
-test "the bare address starts afresh, whatever was designed before" {
-  tab = open_tab(whale_link)
-  tab.click("Fox")
-  tab.close()
-  fresh = open_tab("/")
-  expect shown_path(fresh) == path_for(Shape {}) and fresh.value("Name") == ""
 }
 
 test "a link's features may be repeated, out of order or another animal's" {
@@ -134,70 +61,4 @@ test "each feature's name in the address is in lower case, with hyphens for spac
   keep = "eye%2Cfar-inner-ear%2Chead%2Cinner-ear%2Cknee%2Cscut%2Cthigh"
   tab = open_tab("/?animal=hare&club=R%26D&keep={keep}")
   expect tab.address().ends_with("&club=R%26D&keep={keep}") and steps_shown(tab).is_empty()
-}
-
-test "after Back or Forward, the page, the address and Copy link give the same design" {
-  tab = open_tab("/?animal=fox")
-  set_fragment(tab, "takeaway")
-  expect tab.is_disabled("Undo")
-  tab.click("Hare")
-  tab.back()
-  expect_animal(tab, :fox)
-  tab.forward()
-  expect_animal(tab, :hare)
-}
-
-test "going Back to another design is one step for Undo" {
-  tab = open_tab("/?animal=fox")
-  set_fragment(tab, "takeaway")
-  tab.click("Hare")
-  tab.back()
-  for (button, animal) in [("Undo", Animal.hare), ("Undo", :fox), ("Redo", :hare), ("Redo", :fox)] {
-    tab.click(button)
-    expect_animal(tab, animal)
-  }
-}
-
-fn expect_animal(tab: BrowserTab, animal: Animal) {
-  expect shown_path(tab) == path_for(Shape { animal })
-  expect tab.address().starts_with("/?animal={animal.name}&")
-  tab.click("Copy link")
-  expect (tab.copied() else "").ends_with(tab.address())
-}
-
-test "Back brings back every part of a design, even during typing, and leaves its address alone" {
-  link = "{whale_link}&keep=eye&ball=yes"
-  tab = open_tab(link)
-  before = design_shown(tab)
-  set_fragment(tab, "mark")
-  set_fragment(tab, "takeaway")
-  for button in ["Eye", "Ball", "Face right", "Plum", "Surprise me", "Reset", "Fox"] {
-    tab.click(button)
-  }
-
-  tab.type("Name", "Ash FC")
-  later = design_shown(tab)
-  tab.back()
-  expect design_shown(tab) == before and tab.address() == "{link}#mark"
-  tab.click("Undo")
-  expect design_shown(tab) == later
-}
-
-test "changing only the part after # is no step, whatever the club is called" {
-  tab = open_tab("/")
-  name: Str = each("Ash FC", " a+b  %20 #1 & ", "Éire 🦩", "é".repeat(40))
-  tab.type("Name", name)
-  tab.click("Hare")
-  tab.click("Undo")
-  for fragment in ["takeaway", "animal=whale&a=5"] {
-    set_fragment(tab, fragment)
-    expect tab.value("Name") == name and tab.address().ends_with("#{fragment}")
-  }
-
-  tab.back()
-  tab.click("Redo")
-  expect_animal(tab, :hare)
-  tab.click("Undo")
-  tab.click("Undo")
-  expect tab.value("Name") == "" and tab.is_disabled("Undo")
 }

@@ -1,12 +1,9 @@
 // The page's state: the design, and the marks that follow from it.
-import router
 import extra/undo { History }
-import ./animals/animal { Animal, Pose, Setting, farthest }
+import ./address { design_in_address }
 import ./design { Design, Slider, sliders }
 import ./drawings/frame { Frame }
-import ./link { link_to, read_link }
 import ./rules/emblem { Emblem }
-import ./rules/shape { Shape }
 
 pub var chosen = design_in_address()
 
@@ -25,30 +22,6 @@ pub live version = @chosen.version(@emblem, @chosen.simplicity)
 
 // Framing the full mark holds the picture still while it's simplified.
 pub live frame = Frame.around(@chosen.version(@emblem, 0).mark.arcs(), 0.135)
-
-// The feature whose toggle has the pointer or the focus.
-pub var pointed_out: Text? = none
-
-// The address is the only place where a design is saved, so this doesn't wait for a pause. The
-// router stays within a browser's limit on changes by itself.
-task follow_with_address {
-  restart on @chosen
-
-  // Rewriting an address that Back or Forward has just brought up would drop its #.
-  if router.arrival == :back_forward and design_in_address() == @chosen { return }
-  router.replace(link_to(@chosen))
-}
-
-// Once a # has been added by hand, Back and Forward can change the address of a page that's open.
-task follow_back_and_forward {
-  run while router.arrival == :back_forward
-  restart on router.url
-
-  arrived = design_in_address()
-  if arrived != @chosen { change(it => it = arrived) }
-}
-
-fn design_in_address() -> Design { read_link(name => router.query(name)) }
 
 pub fn type_name(take name: Text) { @chosen.club = name }
 
@@ -102,40 +75,3 @@ pub fn step_forward() {
   @history.redo(edit @chosen)
   @settled = @chosen
 }
-
-pub fn toggle(feature: Str) {
-  others = @chosen.shape.kept.filter(name => name != feature)
-  change(it => it.keep_only(if it.shape.kept.has(feature) { others } else { others + [feature] }))
-}
-
-pub fn point_out(take feature: Text?) { @pointed_out = feature }
-
-// A feature stays kept if this animal has one of the same name.
-pub fn choose_animal(animal: Animal) {
-  change(it => {
-    it.shape.animal = animal
-    it.keep_only(it.shape.kept)
-  })
-}
-
-// Tries another pose and build for the same animal.
-pub fn shuffle() {
-  pose: Pose = [any_setting(), any_setting(), any_setting()]
-  plumpness = any_setting()
-  change(it => it.shape = Shape { ..it.shape, pose, plumpness })
-}
-
-// Puts the sliders back, and leaves the other choices.
-pub fn reset_sliders() {
-  change(it => {
-    it.shape = Shape {
-      animal: it.shape.animal,
-      faces_right: it.shape.faces_right,
-      kept: it.shape.kept,
-    }
-
-    it.simplicity = 0
-  })
-}
-
-fn any_setting() -> Setting { Random.below(2 * farthest + 1) - farthest }

@@ -1,5 +1,6 @@
 import browser
 import ../animals/animal { Animal, Setting, farthest }
+import ../commands
 import ../design { Ink, Slider, longest_name }
 import ../drawings/frame { Frame }
 import ../drawings/solid { Solid }
@@ -103,7 +104,7 @@ view AnimalButton(animal: Animal) {
   <button
     class="plain"
     aria-pressed={studio.shape.animal == animal}
-    on.click={studio.choose_animal(animal)}
+    on.click={commands.choose_animal(animal)}
   >
     <span aria-hidden="true">
       <Solid mark={@mark} frame={Frame.snug(@mark)} color="currentColor" label={animal.label}/>

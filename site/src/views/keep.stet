@@ -1,5 +1,6 @@
 // A toggle for each feature, with a picture of where it is.
 import icons { Icon }
+import ../commands
 import ../drawings/frame { Frame }
 import ../drawings/paths { outlines_path }
 import ../drawings/spots { ring_round }
@@ -7,6 +8,7 @@ import ../rules/emblem { Emblem }
 import ../rules/joining { join }
 import ../rules/shape { Shape }
 import ../studio
+import ./spotlight { point_out }
 
 pub view Keep() {
   // The pictures are of the animal at rest, so that moving a slider doesn't redraw them.
@@ -20,11 +22,11 @@ pub view Keep() {
       <button
         class="plain"
         aria-pressed={is_kept}
-        on.click={studio.toggle(feature)}
-        on.mouseenter={studio.point_out(feature)}
-        on.mouseleave={studio.point_out(none)}
-        on.focus={studio.point_out(feature)}
-        on.blur={studio.point_out(none)}
+        on.click={commands.toggle(feature)}
+        on.mouseenter={point_out(feature)}
+        on.mouseleave={point_out(none)}
+        on.focus={point_out(feature)}
+        on.blur={point_out(none)}
       >
         <Picture emblem={@emblem} feature={feature}/>
         <span>{feature}</span>

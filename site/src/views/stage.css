@@ -13,12 +13,7 @@ figure {
 figure > div { position: relative; }
 
 /* The mark gives up room to a notice, so that the toggles below a phone's stage don't jump. */
-#mark > :global(svg), .spotlight { position: absolute; inset: 0; width: 100%; height: 100%; }
-.spotlight { grid-area: 1 / 1 / 2 / 2; pointer-events: none; }
-.spotlight circle { fill: none; stroke: #15202f; stroke-width: 2px; vector-effect: non-scaling-stroke; }
-
-/* This lets the ring show on any ink. */
-.spotlight .halo { stroke: white; stroke-width: 5px; }
+#mark > :global(svg) { position: absolute; inset: 0; width: 100%; height: 100%; }
 
 figcaption {
   position: absolute;

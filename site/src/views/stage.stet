@@ -4,10 +4,10 @@ import ../drawings/construction { Construction }
 import ../drawings/frame { Frame }
 import ../drawings/plan { circles, families }
 import ../drawings/solid { Solid }
-import ../drawings/spots { ring_round }
 import ../drawings/tracing { Tracing }
 import ../rules/emblem { Emblem }
 import ../studio
+import ./spotlight { Spotlight }
 
 const milliseconds_per_arc = 380.0
 
@@ -26,22 +26,6 @@ view MarkPanel() {
     <p class="left-out" role="status">{studio.chosen.tiny_notice() else ""}</p>
     <TinySizes/>
   </figure>
-}
-
-// A toggle's picture is too small to tell a cheek from a chin, so this rings its feature on the
-// mark.
-view Spotlight() {
-  feature = studio.pointed_out else return
-
-  if not studio.shape.animal.features().has(feature) { return }
-
-  ring = ring_round(feature, studio.emblem.full.sketch)
-  (x, y, radius) = (ring.center.x.round(), ring.center.y.round(), ring.radius.round())
-
-  <svg class="spotlight" viewBox={studio.frame.view_box()} aria-hidden="true">
-    <circle class="halo" cx={x} cy={y} r={radius}/>
-    <circle cx={x} cy={y} r={radius}/>
-  </svg>
 }
 
 // No setting is known to need easing, so this takes its emblem, and a test can pass an eased one.

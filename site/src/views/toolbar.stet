@@ -1,6 +1,7 @@
 import browser
 import icons { Icon }
 import widgets/toasts
+import ../commands
 import ../link { link_to }
 import ../studio
 
@@ -24,10 +25,10 @@ pub view Toolbar() {
     >
       <Icon name={icons.redo_2}/>
     </button>
-    <button class="ghost" on.click={studio.reset_sliders()}>
+    <button class="ghost" on.click={commands.reset_sliders()}>
       <Icon name={icons.rotate_ccw}/>"Reset"
     </button>
-    <button class="ghost" on.click={studio.shuffle()}>
+    <button class="ghost" on.click={commands.shuffle()}>
       <Icon name={icons.dices}/>"Surprise me"
     </button>
     <button class="ghost" on.click={copy_link()}><Icon name={icons.link}/>"Copy link"</button>

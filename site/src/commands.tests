@@ -1,6 +1,6 @@
 import test_tabs { css, open_tab }
-import ../page_helpers { path_for, shown_path }
-import ../rules/shape { Shape }
+import ./page_helpers { path_for, shown_path }
+import ./rules/shape { Shape }
 
 with test_tabs
 
