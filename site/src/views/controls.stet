@@ -78,9 +78,9 @@ pub view Controls() {
         placeholder="Your club's name"
         maxlength={longest_name}
         value={studio.chosen.club}
-        on.input={studio.type_name(value)}
-        on.keydown={if event.key == "Enter" { studio.finish_typing() }}
-        on.blur={studio.finish_typing()}
+        on.input={studio.apply(:type_name(value))}
+        on.keydown={if event.key == "Enter" { studio.apply(:finish(:name_box)) }}
+        on.blur={studio.apply(:finish(:name_box))}
       />
       <div class="inks" role="group" aria-label="Color">
         for ink in Ink.all {
@@ -130,20 +130,20 @@ view LabeledSlider(slider: Slider, label: Str, reading: Str, low: Int, high: Int
 
   fn move_to(position: Int) {
     if @finger is some(finger) and not finger.has_moved { return }
-    studio.slide(slider, position)
+    studio.apply(:slide(slider, position))
   }
 
   fn let_go(position: Int) {
     lifted = @finger else return
     stopped_a_glide = lifted.landed_in_scroll and not @is_scrolling
-    if not stopped_a_glide { studio.slide(slider, position) }
-    studio.finish_sliding(slider)
+    if not stopped_a_glide { studio.apply(:slide(slider, position)) }
+    studio.apply(:finish(:slider(slider)))
   }
 
   // The browser may go on moving the slider, but it sends no more pointer events for this finger.
   fn give_way_to_scroll() {
     if @finger is not none { @finger = Finger {} }
-    studio.cancel_sliding(slider)
+    studio.apply(:cancel(slider))
   }
 
   // Touch events mark a finger's stay, since one that lands during a scroll has no pointer events.
@@ -159,7 +159,7 @@ view LabeledSlider(slider: Slider, label: Str, reading: Str, low: Int, high: Int
       max={high}
       value={studio.chosen.position(slider)}
       on.input={move_to(value)}
-      on.change={studio.finish_sliding(slider)}
+      on.change={studio.apply(:finish(:slider(slider)))}
       on.touchstart={@finger = Finger { landed_in_scroll: @is_scrolling }}
       on.pointermove={if edit @finger is some(finger) { finger.has_moved = true }}
       on.pointerup={let_go(value.to_int() else panic("a slider holds a number"))}

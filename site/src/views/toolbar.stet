@@ -12,7 +12,7 @@ pub view Toolbar() {
       aria-label="Undo"
       data-tip="Undo"
       disabled={not studio.can_undo}
-      on.click={studio.step_back()}
+      on.click={studio.apply(:undo)}
     >
       <Icon name={icons.undo_2}/>
     </button>
@@ -21,7 +21,7 @@ pub view Toolbar() {
       aria-label="Redo"
       data-tip="Redo"
       disabled={not studio.can_redo}
-      on.click={studio.step_forward()}
+      on.click={studio.apply(:redo)}
     >
       <Icon name={icons.redo_2}/>
     </button>
