@@ -10,17 +10,6 @@ legend {
   color: var(--muted-foreground);
 }
 
-.slider { display: grid; grid-template-columns: auto 1fr; gap: 0; align-items: baseline; }
-.slider input { grid-column: 1 / -1; width: 100%; margin: 0; accent-color: var(--ink); }
-
-.reading {
-  justify-self: end;
-  font-size: 0.8rem;
-  font-weight: 400;
-  font-variant-numeric: tabular-nums;
-  color: var(--muted-foreground);
-}
-
 .animals { display: grid; grid-template-columns: repeat(4, minmax(0, 1fr)); gap: 0.3rem; }
 
 .animals button {

@@ -1,18 +1,18 @@
-import browser
 import ../animals/animal { Animal, Setting, farthest }
 import ../commands
-import ../design { Ink, Slider, longest_name }
+import ../design { Ink, longest_name }
 import ../drawings/frame { Frame }
 import ../drawings/solid { Solid }
 import ../rules/emblem { Emblem }
 import ../rules/shape { Shape, loosest_limit, tightest_limit }
 import ../studio
 import ./keep { Keep }
+import ./slider { LabeledSlider }
 
 pub view Controls() {
   live last_step = studio.chosen.last_step()
 
-  <aside aria-label="Controls" on.mount={watch_scrolling()}>
+  <aside aria-label="Controls">
     <div class="animals" role="group" aria-label="Animal">
       for animal in Animal.all { <AnimalButton animal={animal}/> }
     </div>
@@ -111,63 +111,6 @@ view AnimalButton(animal: Animal) {
     </span>
     {animal.label}
   </button>
-}
-
-// A browser moves a slider as soon as a finger lands on it, before it knows whether that finger
-// will scroll. So the design doesn't follow until the finger drags the slider or lifts.
-data Finger { has_moved: Bool = false, landed_in_scroll: Bool = false }
-
-// After a flick, this stays true for as long as the page glides on.
-var is_scrolling = false
-
-fn watch_scrolling() {
-  document.on_scroll(_ => @is_scrolling = true, capture: true)
-  document.on_scrollend(_ => @is_scrolling = false, capture: true)
-}
-
-view LabeledSlider(slider: Slider, label: Str, reading: Str, low: Int, high: Int) {
-  var finger: Finger? = none
-
-  fn move_to(position: Int) {
-    if @finger is some(finger) and not finger.has_moved { return }
-    studio.apply(:slide(slider, position))
-  }
-
-  fn let_go(position: Int) {
-    lifted = @finger else return
-    stopped_a_glide = lifted.landed_in_scroll and not @is_scrolling
-    if not stopped_a_glide { studio.apply(:slide(slider, position)) }
-    studio.apply(:finish(:slider(slider)))
-  }
-
-  // The browser may go on moving the slider, but it sends no more pointer events for this finger.
-  fn give_way_to_scroll() {
-    if @finger is not none { @finger = Finger {} }
-    studio.apply(:cancel(slider))
-  }
-
-  // Touch events mark a finger's stay, since one that lands during a scroll has no pointer events.
-  <label class="slider">
-    <span>{label}</span>
-    <span class="reading">{reading}</span>
-    <input
-      type="range"
-      aria-label={label}
-      aria-valuetext={reading}
-      disabled={low == high}
-      min={low}
-      max={high}
-      value={studio.chosen.position(slider)}
-      on.input={move_to(value)}
-      on.change={studio.apply(:finish(:slider(slider)))}
-      on.touchstart={@finger = Finger { landed_in_scroll: @is_scrolling }}
-      on.pointermove={if edit @finger is some(finger) { finger.has_moved = true }}
-      on.pointerup={let_go(value.to_int() else panic("a slider holds a number"))}
-      on.pointercancel={give_way_to_scroll()}
-      on.touchend={@finger = none}
-      on.touchcancel={@finger = none}
-    />
-  </label>
 }
 
 view Switch(label: Str, is_on: Bool, on.flip: Bool) {
