@@ -6,8 +6,8 @@ import ../rules/mark { Mark }
 import ./construction { Construction, Diamond, Dot, Paper }
 import ./frame { Frame }
 import ./lettering { fitting_size, serif, balanced_lines }
-import ./paths { outlines_path }
 import ./plan { Family, circles, families, whole_circle }
+import ./solid { SolidPath }
 
 const paper = Paper.cream
 const column_width = 440.0
@@ -93,7 +93,7 @@ view Block(top: Int, heading: Str, children: view()) {
 
 view Specimen(mark: Mark, left: Int, side: Int, color: Literal) {
   <svg x={left} y={178 - side} width={side} height={side} viewBox={Frame.snug(mark).view_box()}>
-    <path class="specimen" d={outlines_path(mark.outlines)} fill={color} fill-rule="evenodd"/>
+    <SolidPath class="specimen" mark={mark} color={color}/>
   </svg>
 }
 

@@ -31,8 +31,6 @@ button:hover { background: color-mix(in srgb, var(--paper), black 5%); }
 button[aria-pressed="true"] { border-color: var(--ink); background: white; }
 
 .picture { width: 2.9rem; height: 2.9rem; overflow: visible; }
-.body { fill: #c6bfb3; }
-.feature { fill: var(--ink); }
 circle { fill: none; stroke: var(--ink); stroke-width: 1.25px; vector-effect: non-scaling-stroke; }
 
 .tick {

@@ -8,6 +8,7 @@ import ../rules/emblem { Emblem }
 import ../rules/joining { join }
 import ../rules/shape { Shape }
 import ../studio
+import ./difference { Difference }
 import ./spotlight { point_out }
 
 pub view Keep() {
@@ -41,15 +42,12 @@ view Picture(emblem: Emblem, feature: Str) {
   without = join(emblem.full.sketch.without(feature), emblem.radii) else panic("not joined")
   ring = ring_round(feature, emblem.full.sketch)
 
-  <svg
+  <Difference
     class="picture"
-    viewBox={Frame.snug(emblem.full.mark).view_box()}
-    fill-rule="evenodd"
-    aria-hidden="true"
+    frame={Frame.snug(emblem.full.mark)}
+    silhouette={whole}
+    between={(whole, outlines_path(without))}
   >
-    <path class="body" d={whole}/>
-    // Two shapes in one even-odd path leave ink just where they differ.
-    <path class="feature" d={whole + outlines_path(without)}/>
     <circle cx={ring.center.x.round()} cy={ring.center.y.round()} r={ring.radius.round()}/>
-  </svg>
+  </Difference>
 }

@@ -79,7 +79,7 @@ test "a toggle's picture rings its feature, and colors what removing it would ch
   // The whale's eye is written at (300, 510), which is (700, 510) once it's turned round.
   expect tab.count(css(".keep button:nth-of-type(2) circle[cx='700'][cy='510']")) == 1
   at_rest = Shape { animal: :whale, faces_right: true }
-  expect tab.attribute(css(".keep button:nth-of-type(2) .feature"), "d")
+  expect tab.attribute(css(".keep button:nth-of-type(2) .changed"), "d")
     == path_for(at_rest) + path_for(at_rest, removed: 1)
 }
 

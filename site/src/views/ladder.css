@@ -17,10 +17,8 @@ button {
 button:hover { background: rgb(0 0 0 / 0.05); }
 button[aria-pressed="true"] { border-color: var(--ink); background: white; }
 
-svg { width: 84%; height: auto; margin-bottom: 0.3rem; }
+.picture { width: 84%; height: auto; margin-bottom: 0.3rem; }
 small { color: var(--muted-foreground); }
-.silhouette { fill: #c6bfb3; }
-.changed { fill: var(--ink); }
 
 @media (width <= 40rem) {
   .ladder { grid-template-columns: repeat(4, minmax(0, 1fr)); }

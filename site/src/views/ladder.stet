@@ -3,6 +3,7 @@ import ../drawings/frame { Frame }
 import ../drawings/paths { outlines_path }
 import ../rules/silhouette { area }
 import ../studio
+import ./difference { Difference }
 
 pub view Ladder() {
   live whole = area(studio.emblem.full.mark.outlines)
@@ -26,11 +27,12 @@ pub view Ladder() {
           aria-pressed={studio.chosen.simplicity == removed}
           on.click={studio.change(it => it.simplicity = removed)}
         >
-          <svg viewBox={@frame.view_box()} fill-rule="evenodd" aria-hidden="true">
-            <path class="silhouette" d={path}/>
-            // Two shapes in one even-odd path leave ink just where they differ.
-            if removed > 0 { <path class="changed" d={@paths[removed - 1] + path}/> }
-          </svg>
+          <Difference
+            class="picture"
+            frame={@frame}
+            silhouette={path}
+            between={if removed > 0 { (@paths[removed - 1], path) } else { none }}
+          />
           if studio.emblem.steps.get(removed - 1) is some(step) {
             <span>"− {step.feature}"</span>
             <small>"{(100.0 * step.area / @whole).to_fixed(1)}%"</small>

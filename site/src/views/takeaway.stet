@@ -3,9 +3,8 @@ import extra/zoomable { Zoomable }
 import ../downloads
 import ../drawings/badge { Badge }
 import ../drawings/frame { Frame }
-import ../drawings/paths { outlines_path }
 import ../drawings/sheet { Sheet }
-import ../drawings/solid { Solid }
+import ../drawings/solid { Solid, SolidPath }
 import ../rules/mark { Mark }
 import ../studio
 
@@ -24,14 +23,15 @@ pub view Takeaway() {
     </hgroup>
     <div class="offers">
       <MarkOffer piece={:mark} mark={studio.version.mark} pixels={2048}/>
-      <MarkOffer piece={:tiny} mark={studio.emblem.tiny.mark} pixels={64}/>
+      <TinyOffer mark={studio.emblem.tiny.mark}/>
       <BadgeOffer/>
     </div>
     <SheetOffer/>
   </section>
 }
 
-view MarkOffer(piece: Piece, mark: Mark, pixels: Int) {
+// The children go under the mark, in its sample.
+view MarkOffer(piece: Piece, mark: Mark, pixels: Int, notice: Text? = none, children: view()) {
   live color = studio.chosen.ink.color
 
   <article>
@@ -39,17 +39,9 @@ view MarkOffer(piece: Piece, mark: Mark, pixels: Int) {
       <div style.max-width="{pixels}px">
         <Solid mark={mark} frame={Frame.snug(mark)} color={@color} label={studio.chosen.title()}/>
       </div>
-      if piece == :tiny {
-        <p class="browser-tab" aria-hidden="true">
-          <svg viewBox={Frame.snug(mark).view_box()}>
-            <path d={outlines_path(mark.outlines)} fill={@color} fill-rule="evenodd"/>
-          </svg>
-          <span>{studio.chosen.title()}</span>
-          "×"
-        </p>
-      }
+      children()
     </div>
-    <Caption piece={piece}>
+    <Caption piece={piece} notice={notice}>
       <Download
         piece={piece}
         format="PNG"
@@ -57,6 +49,18 @@ view MarkOffer(piece: Piece, mark: Mark, pixels: Int) {
       />
     </Caption>
   </article>
+}
+
+view TinyOffer(mark: Mark) {
+  <MarkOffer piece={:tiny} mark={mark} pixels={64} notice={studio.chosen.tiny_notice()}>
+    <p class="browser-tab" aria-hidden="true">
+      <svg viewBox={Frame.snug(mark).view_box()}>
+        <SolidPath mark={mark} color={studio.chosen.ink.color}/>
+      </svg>
+      <span>{studio.chosen.title()}</span>
+      "×"
+    </p>
+  </MarkOffer>
 }
 
 view BadgeOffer() {
@@ -90,15 +94,13 @@ view SheetOffer() {
 }
 
 // Every piece can be saved as SVG. The children are its other buttons.
-view Caption(piece: Piece, children: view()) {
+view Caption(piece: Piece, notice: Text? = none, children: view()) {
   <footer>
     <h3>"The {piece.label}"</h3>
     <Download piece={piece} format="SVG" on.press={downloads.save_svg(file_name(piece), piece.id)}/>
     children()
     <p>{piece.purpose}</p>
-    if piece == :tiny and studio.chosen.tiny_notice() is some(notice) {
-      <p class="left-out">{notice}</p>
-    }
+    if notice is some(text) { <p class="left-out">{text}</p> }
   </footer>
 }
 

@@ -1,0 +1,2 @@
+.silhouette { fill: #c6bfb3; }
+.changed { fill: var(--ink); }
