@@ -16,56 +16,59 @@ pub type Input =
   | undo
   | redo
 
-// `settled` is `current` without the acts that are under way, and `history` has the steps on each
-// side of it.
-pub type Timeline { pub readonly current: Design, settled: Design, history: History<Design> }
+// `settled` is the chosen design without the acts that are under way, and `history` has the steps
+// on each side of it. The chosen design stays outside, since views read a var of its own faster.
+pub type Timeline { settled: Design, history: History<Design> }
 
 pub fn Timeline.new(design: Design) -> Timeline {
-  Timeline { current: design, settled: design, history: History<Design>.new() }
+  Timeline { settled: design, history: History<Design>.new() }
 }
 
-pub fn Timeline.can_undo(self) -> Bool { @history.can_undo() or @current != @settled }
-pub fn Timeline.can_redo(self) -> Bool { @history.can_redo() and @current == @settled }
+pub fn Timeline.can_undo(self, chosen: Design) -> Bool { @history.can_undo() or chosen != @settled }
 
-pub fn Timeline.apply(edit self, input: Input) {
+pub fn Timeline.can_redo(self, chosen: Design) -> Bool {
+  @history.can_redo() and chosen == @settled
+}
+
+pub fn Timeline.apply(edit self, edit chosen: Design, input: Input) {
   match input {
     :change(design) => {
-      @finish_all()
-      @current = design
+      @finish_all(chosen)
+      chosen = design
       @step_to(design)
     }
-    :type_name(name) => @current.club = name
+    :type_name(name) => chosen.club = name
     :slide(slider, position) => {
       // A tap on the thumb isn't a change, so it doesn't end the typing.
-      if position == @current.position(slider) { return }
-      @finish(:name_box)
-      @current.slide(slider, position)
+      if position == chosen.position(slider) { return }
+      @finish(chosen, :name_box)
+      chosen.slide(slider, position)
     }
-    :finish(control) => @finish(control)
-    :cancel(slider) => @current.slide(slider, @settled.position(slider))
+    :finish(control) => @finish(chosen, control)
+    :cancel(slider) => chosen.slide(slider, @settled.position(slider))
     :undo | :redo => {
-      @finish_all()
-      if input is :undo { @history.undo(edit @current) } else { @history.redo(edit @current) }
-      @settled = @current
+      @finish_all(chosen)
+      if input is :undo { @history.undo(edit chosen) } else { @history.redo(edit chosen) }
+      @settled = chosen
     }
   }
 }
 
 // The step has only this control's part of the design. So acts that overlap are still a step each,
 // whatever order the browser reports them in.
-fn Timeline.finish(edit self, control: Control) {
+fn Timeline.finish(edit self, chosen: Design, control: Control) {
   var next = @settled
   match control {
-    :name_box => next.club = @current.club
-    :slider(slider) => next.slide(slider, @current.position(slider))
+    :name_box => next.club = chosen.club
+    :slider(slider) => next.slide(slider, chosen.position(slider))
   }
 
   @step_to(next)
 }
 
-fn Timeline.finish_all(edit self) {
-  for slider in sliders { @finish(:slider(slider)) }
-  @finish(:name_box)
+fn Timeline.finish_all(edit self, chosen: Design) {
+  for slider in sliders { @finish(chosen, :slider(slider)) }
+  @finish(chosen, :name_box)
 }
 
 // An act that changes nothing is no step.
