@@ -23,6 +23,18 @@ test "a link opens its design, and Copy link gives the same link back" {
   expect (tab.copied() else "").ends_with(whale_link) and tab.is_visible("The link is copied.")
 }
 
+test "README.md's example draws what it says" {
+  tab = open_tab("/?animal=fox&a=10&simple=3&ink=rust&club=Elm%20Rovers&keep=eye&ball=yes")
+  fox = Shape { animal: :fox, pose: [10, 0, 0], kept: ["Eye"] }
+  expect shown_path(tab).starts_with(path_for(fox, removed: 3)) and tab.is_checked("Ball")
+  expect tab.attribute(css("#mark path"), "fill") == "#c24e14" and tab.value("Name") == "Elm Rovers"
+  expect tab.is_visible("50% gazing up")
+    and steps_shown(tab)[..3] == ["Muzzle", "Flick", "Inner ear"]
+  expect tab.is_visible("18 circles · 42 arcs · 6 radii · 8 marked points ◇")
+  tab.click("Download the mark as SVG")
+  expect tab.downloads().map(file => file.name) == ["fox-solid-mark.svg"]
+}
+
 test "a link that's copied straight after a change has that change" {
   tab = open_tab("/")
   tab.click("Hare")
